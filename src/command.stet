@@ -1,0 +1,30 @@
+// Reads the lines that players type.
+
+pub const max_name_size = 16
+
+pub type Command = say(Text) | help | quit
+
+// A line that isn't a command, with advice for whoever typed it.
+pub data BadCommand { advice: Text }
+
+// Names are only letters, so that none can pass for a message from the game.
+pub fn parse_name(line: [u8]) -> Text? {
+  name = (try line.utf8()).trim().lower_ascii()
+  is_plain = 1 <= name.size <= max_name_size and name.bytes.all(byte => byte.is_letter())
+  if is_plain { name } else { none }
+}
+
+pub fn parse(line: [u8]) -> Command {
+  text = line.trim().utf8_lossy()
+  if text.chars.any(char => char.is_unsafe_to_print()) {
+    fail BadCommand { advice: "Plain text only, please." }
+  }
+
+  lowered = text.lower_ascii()
+  match lowered.words().list() {
+    ["say", _, ..] => :say(text["say".size..].trim())
+    ["help"] => :help
+    ["quit"] => :quit
+    else => fail BadCommand { advice: "That isn't a command. Try `help`." }
+  }
+}

@@ -1,0 +1,16 @@
+test "a name is a few letters, in either case" {
+  expect parse_name(" Ann ") == "ann"
+  expect parse_name(each("", "ann bob", "!!", "a".repeat(17))) is none
+}
+
+test "speech keeps its case and its spacing" {
+  expect parse("  SAY  Mind the  fangs! ") == :say("Mind the  fangs!")
+}
+
+test "speech can't forge a line or drive a terminal" {
+  expect parse(each("say hi\r!! OUT", "say \u{1b}[2J")) fails BadCommand { .. }
+}
+
+test "any line is a command or gets advice" (line: List<u8>) {
+  _ = parse(line) catch bad { expect bad.advice != "" }
+}

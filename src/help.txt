@@ -1,0 +1,3 @@
+Anywhere
+  say WORDS          talk to the team
+  help, quit

@@ -1,0 +1,90 @@
+// These tests run the real main on a simulated network and clock.
+import tasks
+import server/scenarios { checkpoint, close, send_sigterm, wait, write_bytes, write_bytes_until }
+
+fn with_server(scenario: fn()) {
+  scenarios.run(main, settings: ["--listen", "127.0.0.1:8090"], scenario)
+}
+
+// Returns what the player has been sent since they last looked.
+fn receive(player: Str) -> Text { write_bytes(player, "", 200ms).bytes().utf8_lossy() }
+
+// Types a line, and returns all that the player has been sent since they last looked.
+fn send(player: Str, line: Str) -> Text {
+  write_bytes(player, "{line}\n", 200ms).bytes().utf8_lossy()
+}
+
+fn join(players: [Str]) {
+  for player in players {
+    expect send(player, player).contains("{player} joins the team.")
+  }
+
+  for player in players { _ = receive(player) }
+}
+
+test "players hear each other, and a mistake costs only some advice" with scenarios {
+  with_server(() => {
+    join(["ann", "bob"])
+    expect send("ann", "floss") == "That isn't a command. Try `help`.\n"
+    expect send("ann", "") == ""
+    expect send("ann", "help").contains("say WORDS")
+    expect send("ann", "say Open wide\r") == "ann says: Open wide\n"
+    expect receive("bob") == "ann says: Open wide\n"
+  })
+}
+
+test "a name is free again once its player has quit or dropped" with scenarios {
+  with_server(() => {
+    join(["ann", "bob"])
+    expect send("other", "ann").ends_with("That name is taken. Try another.\n")
+    expect send("other", "4nn").starts_with("A name is 1 to 16 letters")
+    expect send("ann", "quit") == "Goodbye.\n"
+    expect send("other", "ann").contains("ann joins the team.")
+    close("other")
+    expect receive("bob") == "ann has gone home.\nann joins the team.\nann has gone home.\n"
+  })
+}
+
+test "of those who ask for one name at once, one gets it" with scenarios {
+  with_server(() => {
+    replies = simulate(only: [], () => tasks.map_index(3, i => {
+      write_bytes_until("client-{i}", "ann\n", 5s, reply => reply.bytes().contains(".")).bytes()
+    }))
+
+    expect replies.count(reply => reply.contains("ann joins")) == 1
+    expect replies.count(reply => reply.contains("is taken")) == 2
+  })
+}
+
+test "a flood of lines is slowed down, and none is lost" with scenarios {
+  with_server(() => {
+    join(["ann", "bob"])
+    _ = send("ann", "say hi\n".repeat(100))
+    expect receive("bob").lines().size < 30
+    wait(20s)
+    expect send("ann", "say done").ends_with("ann says: hi\nann says: done\n")
+  })
+}
+
+test "a player who stops reading is dropped, and holds nobody up" with scenarios {
+  with_server(() => {
+    join(["ann", "bob"])
+    speech = "a".repeat(1000)
+    var heard = ""
+    for _ in 0..400 { heard.add(send("ann", "say {speech}")) }
+    wait(2m)
+    heard.add(receive("ann"))
+    expect heard.count(speech) == 400
+    expect heard.contains("bob has gone home.")
+  })
+}
+
+test "a shutdown says goodbye" with scenarios {
+  with_server(() => {
+    join(["ann"])
+    since = checkpoint()
+    send_sigterm()
+    expect since.exit_codes() == [0]
+    expect receive("ann") == "The surgery is closing. Goodbye.\n"
+  })
+}

@@ -1,0 +1,101 @@
+// Handles one connection: it asks for a name, and then reads commands and sends the player's news.
+import net
+import rate_limit { Bucket, BucketLimit }
+import shared_state
+import tasks
+import server/listener
+import ./command { max_name_size }
+import ./hub { Shared }
+
+const max_line_size = 1024
+const help: Str = embed "help.txt"
+const full_notice = "The surgery is full. Try again later.\n"
+
+// Faster than anyone types, but too slow to bury a warning or overflow the others' outboxes.
+const pace = BucketLimit { n: 5, per: 1s, burst: 20 }
+
+pub const options: listener.Options = listener.Options {
+  shutdown_timeout: 4s,
+  files_per_connection: 0,
+  memory_per_connection: 512 << 10,
+}
+
+// However the connection ends, its Player is dropped, which takes them off the team.
+unique type Player { name: Text } cleanup leave(name)
+
+fn leave(name: Str) {
+  shared_state.change(Shared, (state, tx) => state.leave(edit tx, name))
+}
+
+pub fn handle_connection(edit connection: listener.Connection) {
+  connection.send("THE MANTICORE'S DENTIST\nWhat's your name?\n")
+  player = admit(edit connection) else return connection.send(full_notice)
+  connection.idle_timeout = forever  // A player may only listen. TCP keepalive drops a dead one.
+  var allowance = Bucket.full(pace, Clock.monotonic())
+  loop {
+    outbox = shared_state.change(Shared, (state, _) => state.take_outbox(player.name))
+    connection.send(outbox.text)
+    if outbox.is_last { return }
+
+    connection.mark_idle()
+    line = connection.read_line_or(
+      max_line_size,
+      hub.output_for(player.name),
+      () => shared_state.read(Shared, state => state.has_output(player.name)),
+    ) else continue
+
+    if obey(player.name, line) is :quit { return connection.send("Goodbye.\n") }
+    while allowance.try_take(pace, Clock.monotonic()) is :wait(delay) {
+      connection.flush()
+      if tasks.sleep(delay) is not :woke { return }
+    }
+  }
+}
+
+// Reads names until one will do. Returns none if the team is full.
+fn admit(edit connection: listener.Connection) -> Player? {
+  loop {
+    connection.mark_idle()
+    name = command.parse_name(connection.read_line(max_line_size)) else {
+      connection.send("A name is 1 to {max_name_size} letters, a to z. What's yours?\n")
+      continue
+    }
+
+    shared_state.change(Shared, (state, tx) => state.join(edit tx, name)) catch refusal {
+      if refusal is :full { return none }
+      connection.send("That name is taken. Try another.\n")
+      continue
+    }
+
+    return Player { name }
+  }
+}
+
+type Next = play_on | quit
+
+fn obey(name: Str, line: [u8]) -> Next {
+  if line.trim().is_empty() { return :play_on }
+  shared_state.change(Shared, (state, tx) => {
+    order = command.parse(line) catch bad {
+      state.tell(edit tx, name, bad.advice)
+      return Next.play_on
+    }
+
+    match order {
+      :say(message) => state.say(edit tx, name, message)
+      :help => state.tell(edit tx, name, help.trim_end())
+      :quit => return Next.quit
+    }
+
+    Next.play_on
+  })
+}
+
+pub fn send_goodbye(socket: net.Conn, reason: listener.EndReason) {
+  match reason {
+    :full => _ = Net.write(socket, full_notice)
+    :draining => _ = Net.write(socket, "The surgery is closing. Goodbye.\n")
+    :too_long => _ = Net.write(socket, "That line is too long. Goodbye.\n")
+    :idle | :stopped(_) | :closed | :aborted => {}
+  }
+}
