@@ -1,0 +1,120 @@
+// What's really wrong in a mouth, what its owner feels, and what each tool does to it.
+import ./bite { Bite }
+import ./nerve { Nerve }
+import ./tooth { Tooth, row_of, tooth_count }
+
+pub type Ailment = cavity | pressure
+pub type Enamel = sound | decayed | filled
+
+pub data Trouble { tooth: Tooth, ailment: Ailment }
+
+// A trouble as the manticore feels it. It doesn't say which tooth is to blame.
+pub data Complaint { felt_at: Tooth, ailment: Ailment }
+
+// The twig that a tooth is attached to, and the tooth that its pain is mistaken for.
+pub data Root { twig: Nerve, felt_at: Tooth }
+
+pub data Mouth {
+  roots: [Root; tooth_count],
+  enamel: [Enamel; tooth_count],
+  bite: Bite,
+  numbed: List<Nerve> = [],
+}
+
+pub fn Mouth.has(self, tooth: Tooth, ailment: Ailment) -> Bool {
+  match ailment {
+    :cavity => @enamel[tooth] == :decayed
+    :pressure => @bite.is_pressure_point(tooth)
+  }
+}
+
+// Returns all that's wrong, whether or not it can be felt.
+pub fn Mouth.troubles(self) -> List<Trouble> {
+  claim every trouble: Trouble { result.has(trouble) == @has(trouble.tooth, trouble.ailment) }
+
+  var found = List<Trouble>()
+  for tooth in 0..tooth_count {
+    invariant every trouble: Trouble {
+      found.has(trouble) == (trouble.tooth < tooth and @has(trouble.tooth, trouble.ailment))
+    }
+
+    if @has(tooth, :cavity) { found.push(Trouble { tooth, ailment: :cavity }) }
+    if @has(tooth, :pressure) { found.push(Trouble { tooth, ailment: :pressure }) }
+  }
+
+  found
+}
+
+pub fn Mouth.is_numb(self, tooth: Tooth) -> Bool {
+  @numbed.any(nerve => nerve.carries(@roots[tooth].twig))
+}
+
+spec fn Mouth.causes(self, tooth: Tooth, complaint: Complaint) -> Bool {
+  @has(tooth, complaint.ailment)
+    and not @is_numb(tooth)
+    and @roots[tooth].felt_at == complaint.felt_at
+}
+
+// Returns how these troubles feel. Sorting keeps the order from giving away their sources.
+fn Mouth.feel(self, troubles: [Trouble]) -> List<Complaint> {
+  troubles
+    .filter(trouble => not @is_numb(trouble.tooth))
+    .map(trouble => Complaint { felt_at: @roots[trouble.tooth].felt_at, ailment: trouble.ailment })
+    .sorted_by(complaint => complaint.felt_at)
+}
+
+pub fn Mouth.complaints(self) -> List<Complaint> {
+  // Every complaint comes from a real trouble in a tooth that isn't numb.
+  claim every complaint in result {
+    any tooth: Tooth { @causes(tooth, complaint) }
+  }
+
+  // Nothing but numbness keeps a trouble quiet.
+  claim every tooth: Tooth {
+    every complaint: Complaint {
+      if @causes(tooth, complaint) { result.has(complaint) }
+    }
+  }
+
+  @feel(@troubles())
+}
+
+// A tap jars the tooth and its neighbors in the row.
+fn jars(tapped: Tooth, tooth: Tooth) -> Bool {
+  row_of(tapped) == row_of(tooth) and (tapped - tooth).abs() <= 1
+}
+
+// Returns the pains that flare up when this tooth is tapped.
+pub fn Mouth.tap(self, tapped: Tooth) -> List<Complaint> {
+  claim every complaint in result {
+    any tooth: Tooth { jars(tapped, tooth) and @causes(tooth, complaint) }
+  }
+
+  @feel(@troubles().filter(trouble => jars(tapped, trouble.tooth)))
+}
+
+// Players can tell a nerve's branches by their names, as red1a is on red1 and on red.
+spec fn Mouth.is_on_branch(self, tooth: Tooth, nerve: Nerve) -> Bool {
+  @roots[tooth].twig.name.starts_with(nerve.name)
+}
+
+pub fn Mouth.numb(edit self, nerve: Nerve) {
+  // Exactly the teeth on this nerve's branches go numb, and nothing else changes.
+  claim every tooth: Tooth {
+    @is_numb(tooth) == ((old self).is_numb(tooth) or @is_on_branch(tooth, nerve))
+  }
+
+  claim self == Mouth { ..old self, numbed: @numbed }
+
+  @numbed.push_unique(nerve)
+}
+
+pub fn Mouth.wake(edit self, nerve: Nerve) { @numbed.retain(other => other != nerve) }
+
+// A filling cures a cavity, but it also leaves the tooth a notch taller.
+pub fn Mouth.fill(edit self, tooth: Tooth) {
+  claim not @has(tooth, :cavity)
+
+  @enamel[tooth] = :filled
+  @bite.raise(tooth)
+}
