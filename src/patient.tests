@@ -1,0 +1,29 @@
+fn mouth_from(seed: Int, cures: Int) -> Mouth {
+  var rng = random.new(seed)
+  next_patient(edit rng, cures).mouth
+}
+
+test "each tooth's pain is felt in a different tooth on the same trunk" (seed: Int) {
+  roots = mouth_from(seed, 0).roots
+  for tooth, root in roots {
+    expect root.felt_at != tooth
+    expect roots.count(other => other.felt_at == root.felt_at) == 1
+    expect trunks()
+      .any(trunk => trunk.carries(root.twig) and trunk.carries(roots[root.felt_at].twig))
+  }
+}
+
+test "a twig and a row are enough to single out a tooth" (seed: Int) {
+  roots = mouth_from(seed, 0).roots
+  for row in roots.chunks(8) { expect Set.of(row.map(root => root.twig)).size == 8 }
+}
+
+test "a patient's proud teeth only start to hurt when the high one is filed" (seed: Int) {
+  for cures in 0..5 {
+    var mouth = mouth_from(seed, cures)
+    Difficulty { cavities, proud_teeth } = difficulty_after(cures)
+    expect mouth.complaints().size == cavities + 1
+    mouth.bite.lower(mouth.bite.heights.find(:high) else panic("no high tooth"))
+    expect mouth.complaints().size == cavities + 1 + proud_teeth
+  }
+}
