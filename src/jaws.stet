@@ -29,12 +29,16 @@ pub fn Jaws.seconds_until_shut(self) -> Int? {
   }
 }
 
+pub spec fn Jaws.may_shut(self) -> Bool {
+  @phase == :shut or (@phase == :closing and @seconds_left == 1)
+}
+
 // Whether the jaws may go from `before` to this in a second: a warning starts at its full length,
 // counts down by one, and has to run out before they shut.
 pub spec fn Jaws.follows_fairly(self, before: Jaws) -> Bool {
   match @phase {
     :closing => @seconds_left == if before.phase == :closing { before.seconds_left - 1 } else { 12 }
-    :shut => before.phase == :shut or (before.phase == :closing and before.seconds_left == 1)
+    :shut => before.may_shut()
     :relaxed | :gulping => before.phase != :closing
   }
 }

@@ -1,0 +1,135 @@
+// The whole game: a team, and the manticores that it sees. Time passes only by `tick`, and each
+// change returns the events that it caused.
+import random { Rng }
+import ./dentist { Dentist, Depth, depth_of, max_depth }
+import ./event { Action, Event, Refusal }
+import ./jaws { Jaws }
+import ./patient { next_patient }
+import ./visit { Visit }
+
+pub type Surgery {
+  pub readonly team: List<Dentist> = [],
+  pub readonly visit: Visit? = none,
+  pub readonly cures: Int = 0,
+  rng: Rng,
+}
+  // Whatever happens, the jaws only shut at the end of a whole warning.
+  claim every method { is_fair((old self).jaws(), @jaws()) }
+
+  // Nobody is left inside shut jaws, or in a manticore that has gone.
+  claim if @visit is none or @visit?.jaws.phase == :shut {
+    every dentist in @team { dentist.depth == 0 and dentist.job == :idle }
+  }
+
+spec fn Surgery.jaws(self) -> Jaws? { @visit?.jaws }
+
+// A manticore arrives with its jaws relaxed, and can only leave once they could have shut.
+spec fn is_fair(before: Jaws?, after: Jaws?) -> Bool {
+  was = before else return after is none or after?.phase == :relaxed
+  now = after else return was.may_shut()
+  now == was or now.follows_fairly(was)
+}
+
+pub fn Surgery.new(seed: u64) -> Surgery { Surgery { rng: random.new(seed) } }
+
+pub fn Surgery.join(edit self, name: Str) -> List<Event> {
+  @team.push(Dentist { name })
+  [:joined(name)]
+}
+
+pub fn Surgery.leave(edit self, name: Str) -> List<Event> {
+  @team.retain(dentist => dentist.name != name)
+  [:left(name)]
+}
+
+fn Surgery.seat_of(self, name: Str) -> Size {
+  @team.find_where(dentist => dentist.name == name) else panic("only those who have joined can act")
+}
+
+pub fn Surgery.dentist(self, name: Str) -> read Dentist { @team[@seat_of(name)] }
+
+pub fn Surgery.act(edit self, name: Str, action: Action) -> List<Event> {
+  // No command hurries the jaws, or gets in another player's way.
+  claim if old @visit is not none { @jaws() == (old self).jaws() }
+  claim @team.size == old @team.size
+  claim every seat, was in old @team { was.name == name or @team[seat] == was }
+
+  // Nothing keeps a player from climbing out.
+  claim if action == :climb_out { @team[(old self).seat_of(name)].is_out_within(max_depth) }
+
+  seat = @seat_of(name)
+  match action {
+    :call_next => @call_next()
+    :climb_out => climb(edit @team[seat], 0)
+    :climb(row) => {
+      visit = @visit else fail Refusal.no_patient
+      if visit.jaws.phase == :closing { fail Refusal.jaws_closing }
+      if visit.jaws.phase == :shut { fail Refusal.jaws_shut }
+      climb(edit @team[seat], depth_of(row))
+    }
+    :attend(care) => {
+      edit visit = @visit else fail Refusal.no_patient
+      visit.attend(@team[seat], care)
+    }
+  }
+}
+
+fn Surgery.call_next(edit self) -> List<Event> {
+  if @visit is not none { fail Refusal.chair_taken }
+  patient = next_patient(edit @rng, @cures)
+  @visit = Visit(patient, edit @rng)
+  [:arrived(patient.name)]
+}
+
+fn climb(edit dentist: Dentist, to: Depth) -> List<Event> {
+  if dentist.depth == to and dentist.job == :idle { fail Refusal.already_there }
+  dentist.job = :climbing(to)
+  [:began(dentist.name, dentist.job)]
+}
+
+// Lets a second pass. The team moves first, so the warning's last second counts.
+pub fn Surgery.tick(edit self) -> List<Event> {
+  // A warning is announced as it begins.
+  claim if @jaws()?.phase == :closing and (old self).jaws()?.phase != :closing {
+    result.has(:closing(true)) or result.has(:closing(false))
+  }
+
+  // Whoever is on their way out gets a second closer, and isn't caught if that was enough.
+  claim @team.size == old @team.size
+  claim every seat, was in old @team {
+    every seconds: Int {
+      if was.is_out_within(seconds) { @team[seat].is_out_within(seconds - 1) }
+    }
+  }
+
+  claim every event in result {
+    if event is :caught(who) {
+      (old self).jaws() is some(jaws)
+        and jaws.may_shut()
+        and any was in old @team { was.name == who and not was.is_out_within(1) }
+    }
+  }
+
+  edit visit = @visit else return []
+  var events = List<Event>()
+  for edit dentist in @team {
+    if dentist.tick() is some(job) { events.push(:finished(dentist.name, job)) }
+  }
+
+  events += visit.tick(edit @rng)
+  if visit.jaws.phase != :shut { return events }
+  events += spit_out(edit @team)
+  if visit.is_leaving {
+    events.push(:departed(visit.name))
+    @visit = none
+  }
+
+  events
+}
+
+fn spit_out(edit team: List<Dentist>) -> List<Event> {
+  caught =
+    team.filter(dentist => not dentist.is_outside()).map(dentist => Event.caught(dentist.name))
+  team = team.map(dentist => Dentist { name: dentist.name })
+  caught
+}
