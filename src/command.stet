@@ -1,8 +1,10 @@
 // Reads the lines that players type.
+import ./event { Action }
+import ./tooth { Row }
 
 pub const max_name_size = 16
 
-pub type Command = say(Text) | help | quit
+pub type Command = act(Action) | say(Text) | look | nerves | help | quit
 
 // A line that isn't a command, with advice for whoever typed it.
 pub data BadCommand { advice: Text }
@@ -22,9 +24,19 @@ pub fn parse(line: [u8]) -> Command {
 
   lowered = text.lower_ascii()
   match lowered.words().list() {
+    ["next"] => :act(:call_next)
+    ["out"] | ["climb", "out"] => :act(:climb_out)
+    ["climb", row] => :act(:climb(parse_row(row)))
+    ["dismiss"] => :act(:attend(:dismiss))
+    ["look"] => :look
+    ["nerves"] => :nerves
     ["say", _, ..] => :say(text["say".size..].trim())
     ["help"] => :help
     ["quit"] => :quit
     else => fail BadCommand { advice: "That isn't a command. Try `help`." }
   }
+}
+
+fn parse_row(word: Str) -> Row {
+  Row.from_name(word) else fail BadCommand { advice: "The rows are a, b and c." }
 }

@@ -7,9 +7,9 @@ pub const max_depth = 3 * seconds_per_row
 // How far inside a player is, in seconds of climbing. 0 is outside.
 pub type Depth = Int where 0 <= it <= max_depth
 
-pub type Job = idle | climbing(to: Depth)
+pub type Job = | climbing(to: Depth)
 
-pub data Dentist { name: Text, depth: Depth = 0, job: Job = :idle }
+pub data Dentist { name: Text, depth: Depth = 0, job: Job? = none }
 
 pub fn depth_of(row: Row) -> Depth { (Int(row) + 1) * seconds_per_row }
 
@@ -19,7 +19,7 @@ pub fn Dentist.is_outside(self) -> Bool { @depth == 0 }
 
 // Whether they'll be outside in this many seconds, and stay there, with no further command.
 pub spec fn Dentist.is_out_within(self, seconds: Int) -> Bool {
-  (@depth == 0 and @job == :idle) or (@depth <= seconds and @job == :climbing(0))
+  (@depth == 0 and @job is none) or (@depth <= seconds and @job == :climbing(0))
 }
 
 // Lets a second pass, and returns the job if that finished it.
@@ -28,15 +28,14 @@ pub fn Dentist.tick(edit self) -> Job? {
     if (old self).is_out_within(seconds) { @is_out_within(seconds - 1) }
   }
 
-  match @job {
-    :idle => return none
+  match try @job {
     :climbing(to) => {
       @depth += (to - @depth).sign()
       if @depth != to { return none }
     }
   }
 
-  replace(edit @job, :idle)
+  @job.take()
 }
 
 test "a climb takes two seconds for each row" {
@@ -44,5 +43,5 @@ test "a climb takes two seconds for each row" {
   for _ in 0..3 { expect ann.tick() is none }
   expect row_at(ann.depth) is none
   expect ann.tick() == :climbing(depth_of(:a))
-  expect row_at(ann.depth) == :a and ann.job == :idle
+  expect row_at(ann.depth) == :a and ann.job is none
 }

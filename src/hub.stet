@@ -2,7 +2,13 @@
 // empties, so a slow player never delays the others.
 import shared_state { SharedState, Table, Tx, Visitor }
 import tasks
+import ./command { Command }
+import ./event { Event, Refusal }
+import ./narration { narrate }
+import ./surgery { Surgery }
+import ./views
 
+const help: Str = embed "help.txt"
 const max_players = 100
 const output_added = tasks.Notify.new()
 
@@ -17,29 +23,53 @@ pub type JoinRefusal = name_taken | full
 
 pub shared port Shared = SharedState<Hub>
 
-pub type Hub { outboxes: Table<Text, Outbox> = Table() }
+pub type Hub { surgery: Surgery, outboxes: Table<Text, Outbox> = Table() }
 
 fn Hub.visit_tables(edit self, edit visitor: Visitor) { @outboxes.visit(edit visitor) }
 
-pub fn new() -> SharedState<Hub> { shared_state.new(Hub {}, Hub.visit_tables) }
+pub fn new(seed: u64) -> SharedState<Hub> {
+  shared_state.new(Hub { surgery: Surgery(seed) }, Hub.visit_tables)
+}
 
 pub fn Hub.join(edit self, edit tx: Tx, name: Str) {
   if @outboxes.has(name) { fail JoinRefusal.name_taken }
   if @outboxes.size() >= max_players { fail JoinRefusal.full }
   @outboxes.put(name, Outbox {})
-  @tell_everyone(edit tx, "{name} joins the team.")
+  @announce(edit tx, @surgery.join(name))
 }
 
 pub fn Hub.leave(edit self, edit tx: Tx, name: Str) {
   @outboxes.remove(name)
-  @tell_everyone(edit tx, "{name} has gone home.")
+  @announce(edit tx, @surgery.leave(name))
 }
 
-pub fn Hub.say(edit self, edit tx: Tx, name: Str, message: Str) {
-  @tell_everyone(edit tx, "{name} says: {message}")
+pub fn Hub.tick(edit self, edit tx: Tx) { @announce(edit tx, @surgery.tick()) }
+
+// Does what a player typed, or tells them why not.
+pub fn Hub.handle_line(edit self, edit tx: Tx, name: Str, line: [u8]) {
+  if line.trim().is_empty() { return }
+  order = command.parse(line) catch bad { return @tell(edit tx, name, bad.advice) }
+  @obey(edit tx, name, order) catch refusal { @tell(edit tx, name, refusal.advice) }
 }
 
-pub fn Hub.tell(edit self, edit tx: Tx, name: Str, message: Str) {
+fn Hub.obey(edit self, edit tx: Tx, name: Str, order: Command) {
+  match order {
+    :act(action) => @announce(edit tx, @surgery.act(name, action))
+    :say(message) => @announce(edit tx, [:said(name, message)])
+    :look => @tell(edit tx, name, views.look(@surgery, @surgery.dentist(name)))
+    :nerves => {
+      visit = @surgery.visit else fail Refusal.no_patient
+      @tell(edit tx, name, views.nerves(visit.mouth))
+    }
+    :help => @tell(edit tx, name, help.trim_end())
+    :quit => {
+      @tell(edit tx, name, "Goodbye.")
+      @outboxes.at_to_edit(name).is_last = true
+    }
+  }
+}
+
+fn Hub.tell(edit self, edit tx: Tx, name: Str, message: Str) {
   edit outbox = @outboxes.at_to_edit(name)
   if outbox.is_last { return }
   outbox.is_last = outbox.text.size + message.size > max_outbox_size
@@ -47,8 +77,12 @@ pub fn Hub.tell(edit self, edit tx: Tx, name: Str, message: Str) {
   tx.wake_all(output_for(name))
 }
 
-fn Hub.tell_everyone(edit self, edit tx: Tx, message: Str) {
-  for name in @outboxes.keys() { @tell(edit tx, name, message) }
+fn Hub.announce(edit self, edit tx: Tx, events: [Event]) {
+  for listener in copy @surgery.team {
+    for event in events {
+      if narrate(event, @surgery, listener) is some(news) { @tell(edit tx, listener.name, news) }
+    }
+  }
 }
 
 // Woken whenever this player's outbox grows.

@@ -3,7 +3,7 @@ import tasks
 import server/scenarios { checkpoint, close, send_sigterm, wait, write_bytes, write_bytes_until }
 
 fn with_server(scenario: fn()) {
-  scenarios.run(main, settings: ["--listen", "127.0.0.1:8090"], scenario)
+  scenarios.run(main, settings: ["--listen", "127.0.0.1:8090", "--seed", "1"], scenario)
 }
 
 // Returns what the player has been sent since they last looked.
@@ -12,6 +12,13 @@ fn receive(player: Str) -> Text { write_bytes(player, "", 200ms).bytes().utf8_lo
 // Types a line, and returns all that the player has been sent since they last looked.
 fn send(player: Str, line: Str) -> Text {
   write_bytes(player, "{line}\n", 200ms).bytes().utf8_lossy()
+}
+
+// Returns all that the player is sent until the wanted text arrives.
+fn await_text(player: Str, wanted: Str) -> Text {
+  heard = write_bytes_until(player, "", 20m, reply => reply.bytes().contains(wanted)).bytes()
+  expect heard.utf8_lossy().contains(wanted)
+  heard.utf8_lossy()
 }
 
 fn join(players: [Str]) {
@@ -86,5 +93,58 @@ test "a shutdown says goodbye" with scenarios {
     send_sigterm()
     expect since.exit_codes() == [0]
     expect receive("ann") == "The surgery is closing. Goodbye.\n"
+  })
+}
+
+fn climb(player: Str, row: Str) {
+  _ = send(player, "climb {row}")
+  _ = await_text(player, "{player} is in row {row}")
+}
+
+test "only those outside see a swallow coming, but everyone is warned" with scenarios {
+  with_server(() => {
+    join(["ann", "bob", "cat"])
+    expect send("ann", "next").contains("opens wide")
+    climb("ann", "c")
+    climb("cat", "a")
+    expect send("bob", "look").contains("Team: ann in row c, bob outside, cat in row a.\nIt points")
+    _ = receive("ann")
+    expect not send("ann", "look").contains("It points")
+
+    _ = await_text("bob", "Its throat bobs.")
+    expect await_text("ann", "!!")
+      == "!! The tongue heaves! The jaws close in 12 seconds. Everyone `out`!\n"
+    wait(6s)
+    _ = send("ann", "out")
+    heard = await_text("ann", "The jaws creak open")
+    expect heard.contains("cat was still inside") and not heard.contains("ann was still inside")
+  })
+}
+
+test "a whole team can climb out at once" with scenarios {
+  with_server(() => {
+    team: List<Str> = ["ann", "bob", "cat"]
+    join(team)
+    _ = send("ann", "next")
+    for player in team { climb(player, "c") }
+    _ = send("ann", "dismiss")
+    _ = await_text("bob", "!! It's getting up to leave!")
+    _ = simulate(only: [], () => tasks.map(team, player => send(player, "out")))
+    heard = await_text("bob", "SNAP")
+    expect heard.count("is outside, dripping") == 3 and not heard.contains("still inside")
+  })
+}
+
+test "a server that stalls doesn't take the time out of a warning" with scenarios {
+  with_server(() => {
+    join(["ann"])
+    _ = send("ann", "next")
+    climb("ann", "c")
+    _ = await_text("ann", "!!")
+    scenarios.main_host().pause(30s)
+    wait(31s)
+    _ = send("ann", "out")
+    heard = await_text("ann", "SNAP")
+    expect heard.contains("ann is outside") and not heard.contains("still inside")
   })
 }

@@ -18,7 +18,7 @@ pub type Surgery {
 
   // Nobody is left inside shut jaws, or in a manticore that has gone.
   claim if @visit is none or @visit?.jaws.phase == :shut {
-    every dentist in @team { dentist.depth == 0 and dentist.job == :idle }
+    every dentist in @team { dentist.depth == 0 and dentist.job is none }
   }
 
 spec fn Surgery.jaws(self) -> Jaws? { @visit?.jaws }
@@ -82,9 +82,9 @@ fn Surgery.call_next(edit self) -> List<Event> {
 }
 
 fn climb(edit dentist: Dentist, to: Depth) -> List<Event> {
-  if dentist.depth == to and dentist.job == :idle { fail Refusal.already_there }
+  if dentist.depth == to and dentist.job is none { fail Refusal.already_there }
   dentist.job = :climbing(to)
-  [:began(dentist.name, dentist.job)]
+  [:began(dentist.name, :climbing(to))]
 }
 
 // Lets a second pass. The team moves first, so the warning's last second counts.

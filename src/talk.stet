@@ -8,7 +8,6 @@ import ./command { max_name_size }
 import ./hub { Shared }
 
 const max_line_size = 1024
-const help: Str = embed "help.txt"
 const full_notice = "The surgery is full. Try again later.\n"
 
 // Faster than anyone types, but too slow to bury a warning or overflow the others' outboxes.
@@ -44,7 +43,7 @@ pub fn handle_connection(edit connection: listener.Connection) {
       () => shared_state.read(Shared, state => state.has_output(player.name)),
     ) else continue
 
-    if obey(player.name, line) is :quit { return connection.send("Goodbye.\n") }
+    shared_state.change(Shared, (state, tx) => state.handle_line(edit tx, player.name, line))
     while allowance.try_take(pace, Clock.monotonic()) is :wait(delay) {
       connection.flush()
       if tasks.sleep(delay) is not :woke { return }
@@ -69,26 +68,6 @@ fn admit(edit connection: listener.Connection) -> Player? {
 
     return Player { name }
   }
-}
-
-type Next = play_on | quit
-
-fn obey(name: Str, line: [u8]) -> Next {
-  if line.trim().is_empty() { return :play_on }
-  shared_state.change(Shared, (state, tx) => {
-    order = command.parse(line) catch bad {
-      state.tell(edit tx, name, bad.advice)
-      return Next.play_on
-    }
-
-    match order {
-      :say(message) => state.say(edit tx, name, message)
-      :help => state.tell(edit tx, name, help.trim_end())
-      :quit => return Next.quit
-    }
-
-    Next.play_on
-  })
 }
 
 pub fn send_goodbye(socket: net.Conn, reason: listener.EndReason) {

@@ -1,0 +1,86 @@
+// What a player sees when they ask.
+import unicode
+import ./dentist { Dentist, Depth, row_at }
+import ./mouth { Complaint, Mouth }
+import ./nerve { Nerve }
+import ./surgery { Surgery }
+import ./tooth { Row, Tooth, teeth_per_row, tooth_count, tooth_name }
+import ./visit { Visit }
+import ./event { Refusal }
+
+pub fn look(surgery: Surgery, viewer: Dentist) -> Text {
+  team = "Team: {surgery.team.map(dentist => whereabouts(dentist)).join(", ")}."
+  visit = surgery.visit else return "{team}\n{Refusal.no_patient.advice}"
+  var lines: List<Text> = [visit.name, rows(visit.mouth), team]
+  if viewer.is_outside() { lines += signs(visit) }
+  if visit.jaws.phase == :shut { lines.push(Refusal.jaws_shut.advice) }
+  if visit.jaws.phase == :closing { lines.push("!! {countdown(visit.jaws.seconds_left)}") }
+  lines.join("\n")
+}
+
+// Returns the lines about what can only be seen from outside.
+pub fn signs(visit: Visit) -> List<Text> {
+  var lines: List<Text> = [complaints(visit.mouth.complaints())]
+  if visit.jaws.phase == :gulping { lines.push(gulping) }
+  lines
+}
+
+pub const gulping = "! Its throat bobs. A swallow is coming, and they can't tell in there."
+
+pub fn countdown(seconds: Int) -> Text {
+  "The jaws close in {seconds.with_noun("second", "seconds")}."
+}
+
+pub fn complaints(felt: [Complaint]) -> Text {
+  if felt.is_empty() { return "It shrugs: nothing hurts just now." }
+  "It points with its tail: {pains(felt)}."
+}
+
+pub fn pains(felt: [Complaint]) -> Text {
+  felt
+    .map(complaint => match complaint.ailment {
+      :cavity => "a stab at {tooth_name(complaint.felt_at)}"
+      :pressure => "a throb at {tooth_name(complaint.felt_at)}"
+    })
+    .join(", ")
+}
+
+pub fn heading(to: Depth) -> Text { row_at(to).map(row => "to row {row.name}") else "out" }
+
+fn whereabouts(dentist: Dentist) -> Text {
+  if dentist.job is :climbing(to) { return "{dentist.name} climbing {heading(to)}" }
+  row = row_at(dentist.depth) else return "{dentist.name} outside"
+  "{dentist.name} in row {row.name}"
+}
+
+fn rows(mouth: Mouth) -> Text {
+  var text = ""
+  for row in Row.all.reversed() {
+    teeth = List.filled_by(teeth_per_row, column => tooth_cell(mouth, row.tooth(column)))
+    text.add("  {teeth.join("")} {mouth.bite.percent_on(row)}% of the bite\n")
+  }
+
+  "  {"~".repeat(16)} throat {"~".repeat(15)}\n{text}  {"=".repeat(17)} lips {"=".repeat(16)}  (numb)  filled+"
+}
+
+fn tooth_cell(mouth: Mouth, tooth: Tooth) -> Text {
+  name = tooth_name(tooth) + if mouth.enamel[tooth] == :filled { "+" } else { "" }
+  (if mouth.is_numb(tooth) { "({name})" } else { " {name}" }).pad_end(5)
+}
+
+// Draws the nerves as an outline, with all the teeth on each.
+pub fn nerves(mouth: Mouth) -> Text {
+  lines = Nerve.all.map(nerve => nerve_row(mouth, nerve))
+  unicode.format_table(lines, []).trim_end()
+}
+
+fn nerve_row(mouth: Mouth, nerve: Nerve) -> List<Text> {
+  indent = "  ".repeat(Nerve.all.count(other => other.carries(nerve)))
+  state = if mouth.numbed.has(nerve) { " (numb)" } else { "" }
+  var teeth = List<Text>()
+  for tooth in 0..tooth_count {
+    if nerve.carries(mouth.roots[tooth].twig) { teeth.push(tooth_name(tooth)) }
+  }
+
+  ["{indent}{nerve.name}{state}", teeth.join(" ")]
+}
