@@ -1,6 +1,8 @@
 // Reads the lines that players type.
 import ./event { Action }
-import ./tooth { Row }
+import ./mouth { Trouble }
+import ./nerve { Nerve }
+import ./tooth { Row, Tooth, tooth_named }
 
 pub const max_name_size = 16
 
@@ -27,6 +29,11 @@ pub fn parse(line: [u8]) -> Command {
     ["next"] => :act(:call_next)
     ["out"] | ["climb", "out"] => :act(:climb_out)
     ["climb", row] => :act(:climb(parse_row(row)))
+    ["tap", tooth] => :act(:attend(:tap(parse_tooth(tooth))))
+    ["numb", nerve] => :act(:attend(:numb(parse_nerve(nerve))))
+    ["wake", nerve] => :act(:attend(:wake(parse_nerve(nerve))))
+    ["fill", tooth] => :act(:treat(Trouble { tooth: parse_tooth(tooth), ailment: :cavity }))
+    ["file", tooth] => :act(:treat(Trouble { tooth: parse_tooth(tooth), ailment: :pressure }))
     ["dismiss"] => :act(:attend(:dismiss))
     ["look"] => :look
     ["nerves"] => :nerves
@@ -39,4 +46,12 @@ pub fn parse(line: [u8]) -> Command {
 
 fn parse_row(word: Str) -> Row {
   Row.from_name(word) else fail BadCommand { advice: "The rows are a, b and c." }
+}
+
+fn parse_tooth(word: Str) -> Tooth {
+  tooth_named(word) else fail BadCommand { advice: "The teeth run from a1 to c8." }
+}
+
+fn parse_nerve(word: Str) -> Nerve {
+  Nerve.from_name(word) else fail BadCommand { advice: "There's no such nerve. See `nerves`." }
 }

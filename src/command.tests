@@ -14,3 +14,9 @@ test "speech can't forge a line or drive a terminal" {
 test "any line is a command or gets advice" (line: List<u8>) {
   _ = parse(line) catch bad { expect bad.advice != "" }
 }
+
+test "a tool needs a real tooth or nerve" {
+  expect parse("FILE  C8") == :act(:treat(Trouble { tooth: 23, ailment: :pressure }))
+  expect parse("wake blue2") == :act(:attend(:wake(:blue2)))
+  expect parse(each("tap", "tap a9", "fill a1 a2", "numb green", "climb d")) fails BadCommand { .. }
+}

@@ -1,5 +1,6 @@
 // Where a player is, and what they're busy with.
-import ./tooth { Row }
+import ./mouth { Trouble }
+import ./tooth { Row, Tooth }
 
 const seconds_per_row = 2
 pub const max_depth = 3 * seconds_per_row
@@ -7,7 +8,7 @@ pub const max_depth = 3 * seconds_per_row
 // How far inside a player is, in seconds of climbing. 0 is outside.
 pub type Depth = Int where 0 <= it <= max_depth
 
-pub type Job = | climbing(to: Depth)
+pub type Job = climbing(to: Depth) | treating(suspect: Trouble, seconds_left: Int)
 
 pub data Dentist { name: Text, depth: Depth = 0, job: Job? = none }
 
@@ -16,6 +17,10 @@ pub fn depth_of(row: Row) -> Depth { (Int(row) + 1) * seconds_per_row }
 pub fn row_at(depth: Depth) -> Row? { Row.all.first_where(row => depth_of(row) == depth) }
 
 pub fn Dentist.is_outside(self) -> Bool { @depth == 0 }
+
+pub fn Dentist.is_treating(self, tooth: Tooth) -> Bool {
+  @job is :treating(suspect, _) and suspect.tooth == tooth
+}
 
 // Whether they'll be outside in this many seconds, and stay there, with no further command.
 pub spec fn Dentist.is_out_within(self, seconds: Int) -> Bool {
@@ -32,6 +37,12 @@ pub fn Dentist.tick(edit self) -> Job? {
     :climbing(to) => {
       @depth += (to - @depth).sign()
       if @depth != to { return none }
+    }
+    :treating(suspect, seconds_left) => {
+      if seconds_left > 1 {
+        @job = :treating(suspect, seconds_left - 1)
+        return none
+      }
     }
   }
 

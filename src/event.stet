@@ -1,11 +1,13 @@
 // What players can ask for, why they may be refused, and what can happen.
 import ./dentist { Job }
-import ./tooth { Row }
+import ./mouth { Complaint, Trouble }
+import ./nerve { Nerve }
+import ./tooth { Row, Tooth }
 
-pub type Action = call_next | climb(Row) | climb_out | attend(Care)
+pub type Action = call_next | climb(Row) | climb_out | treat(Trouble) | attend(Care)
 
 // Something that's done for the manticore in the chair.
-pub type Care = | dismiss
+pub type Care = tap(Tooth) | numb(Nerve) | wake(Nerve) | dismiss
 
 pub table Refusal | advice: Str {
   no_patient      | "The chair is empty. Type `next` to call in a manticore."
@@ -13,6 +15,15 @@ pub table Refusal | advice: Str {
   jaws_closing    | "Not now: the jaws are closing, and the only way to climb is `out`."
   jaws_shut       | "The jaws are shut. Give it a moment."
   already_there   | "You're already there."
+  busy            | "Your hands are full. Wait a moment."
+  not_inside      | "You can't reach from out here. Try `climb a`."
+  wrong_row       | "You can't reach that tooth. `climb` to its row first."
+  tooth_taken     | "Someone is already working on that tooth."
+  already_filled  | "That tooth already has a filling."
+  only_a_stump    | "There's nothing left of that tooth to file."
+  already_numb    | "That nerve is already numb."
+  not_numb        | "Nobody has numbed that nerve. See `nerves`."
+  leaving         | "It's on its way out, and won't hold still."
 }
 
 pub type Event =
@@ -23,6 +34,10 @@ pub type Event =
   | dismissed(who: Text)
   | began(who: Text, job: Job)
   | finished(who: Text, job: Job)
+  | tapped(who: Text, tooth: Tooth, felt: List<Complaint>)
+  | numbed(who: Text, nerve: Nerve)
+  | woke(who: Text, nerve: Nerve)
+  | cured
   | gulping
   | closing(is_leaving: Bool)
   | shut

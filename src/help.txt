@@ -1,3 +1,12 @@
+A stab is a cavity, to fill. A throb is a pressure point, to file. Each is felt
+in the wrong tooth, though on the same trunk (red or blue), and only someone
+outside can see where. Numb a branch: if the pain stops, the real tooth is on it.
+Inside
+  numb NERVE         silence its teeth until the next swallow, as in `numb red1`
+  wake NERVE         undo that
+  tap TOOTH          jar a tooth in your row, and its neighbors: a live ache flinches
+  fill TOOTH         cure a cavity, and leave the tooth a notch taller
+  file TOOTH         take a notch off, and shift its pressure onto the others
 Anywhere
   next               call in a manticore
   climb ROW          climb to row a, b or c (2 seconds a row)

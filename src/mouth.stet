@@ -111,10 +111,30 @@ pub fn Mouth.numb(edit self, nerve: Nerve) {
 
 pub fn Mouth.wake(edit self, nerve: Nerve) { @numbed.retain(other => other != nerve) }
 
-// A filling cures a cavity, but it also leaves the tooth a notch taller.
-pub fn Mouth.fill(edit self, tooth: Tooth) {
-  claim not @has(tooth, :cavity)
+pub fn Mouth.wake_all(edit self) { @numbed.clear() }
 
-  @enamel[tooth] = :filled
-  @bite.raise(tooth)
+// A tooth can be treated for a trouble that it doesn't have, but it can only be filled once, and
+// only filed down to a stump.
+pub fn Mouth.can_treat(self, suspect: Trouble) -> Bool {
+  // No earlier mistake rules out treating a real trouble.
+  claim if @has(suspect.tooth, suspect.ailment) { result }
+
+  match suspect.ailment {
+    :cavity => @enamel[suspect.tooth] != :filled
+    :pressure => @bite.can_lower(suspect.tooth)
+  }
+}
+
+// Fills or files a tooth. A filling leaves it a notch taller, so both change the bite.
+pub fn Mouth.treat(edit self, suspect: Trouble) {
+  require @can_treat(suspect)
+  claim if suspect.ailment == :cavity { not @has(suspect.tooth, :cavity) }
+
+  match suspect.ailment {
+    :cavity => {
+      @enamel[suspect.tooth] = :filled
+      @bite.raise(suspect.tooth)
+    }
+    :pressure => @bite.lower(suspect.tooth)
+  }
 }

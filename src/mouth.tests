@@ -41,6 +41,14 @@ test "a tap jars live neighbors, and stops at the end of the row" {
 test "a filling can turn a cavity into a pressure point" {
   var mouth = sample_mouth()
   mouth.bite = Bite { heights: [:level; tooth_count] }
-  mouth.fill(at("a2"))
+  mouth.treat(trouble("a2", :cavity))
   expect mouth.troubles() == [trouble("a2", :pressure)]
+}
+
+test "any mouth is cured by treating what's wrong with it" (start: Mouth) {
+  var mouth = copy start
+
+  // A tooth can take one filling and five filings at most.
+  for _ in 0..6 * tooth_count { mouth.treat(mouth.troubles().first() else break) }
+  expect mouth.troubles() == []
 }

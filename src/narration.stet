@@ -3,7 +3,9 @@ import ./dentist { Dentist, Job, row_at }
 import ./event { Event }
 import ./jaws { warning_seconds }
 import ./surgery { Surgery }
+import ./tooth { tooth_name }
 import ./views
+import ./visit { Visit }
 
 // Returns none if the listener can't tell that this happened.
 pub fn narrate(event: Event, surgery: Surgery, listener: Dentist) -> Text? {
@@ -24,6 +26,13 @@ fn describe(event: Event) -> Text {
     :dismissed(who) => "{who} unties the bib. That's all for today."
     :began(who, job) => describe_start(who, job)
     :finished(who, job) => describe_finish(who, job)
+    :tapped(who, tooth, felt) => {
+      reaction = if felt.is_empty() { "Tink. Nothing." } else { "The whole jaw flinches!" }
+      "{who} taps {tooth_name(tooth)}. {reaction}"
+    }
+    :numbed(who, nerve) => "{who} numbs {nerve.name}."
+    :woke(who, nerve) => "{who} rubs the numbing paste off {nerve.name}."
+    :cured => "It tries its bite, blinks, and purrs like a rockslide. Cured!"
     :gulping => views.gulping
     :closing(is_leaving) => {
       cause = if is_leaving { "It's getting up to leave" } else { "The tongue heaves" }
@@ -31,7 +40,7 @@ fn describe(event: Event) -> Text {
     }
     :shut => "SNAP. Three rows of teeth meet."
     :caught(who) => "{who} was still inside, and is spat across the room."
-    :opened => "The jaws creak open again."
+    :opened => "The jaws creak open again. Every nerve is rinsed and awake."
     :departed(patient) => "{patient} has left."
   }
 }
@@ -39,6 +48,10 @@ fn describe(event: Event) -> Text {
 fn describe_start(who: Str, job: Job) -> Text {
   match job {
     :climbing(to) => "{who} starts to climb {views.heading(to)}."
+    :treating(suspect, seconds) => {
+      verb = if suspect.ailment == :cavity { "fill" } else { "file" }
+      "{who} starts to {verb} {tooth_name(suspect.tooth)}. It will take {seconds} seconds."
+    }
   }
 }
 
@@ -50,6 +63,10 @@ fn describe_finish(who: Str, job: Job) -> Text {
       some(:b) => "{who} is in row b, beside most of a helmet."
       some(:c) => "{who} is in row c, under the swinging uvula."
     }
+    :treating(suspect, _) => match suspect.ailment {
+      :cavity => "{who} has filled {tooth_name(suspect.tooth)}, which now stands a notch taller."
+      :pressure => "{who} has filed {tooth_name(suspect.tooth)} down a notch."
+    }
   }
 }
 
@@ -60,9 +77,18 @@ fn follow_up(event: Event, surgery: Surgery, listener: Dentist) -> List<Text> {
   }
 
   visit = surgery.visit else return []
-  if event is :arrived(_) {
-    return ["Its nerves:", views.nerves(visit.mouth), views.look(surgery, listener)]
+  match event {
+    :arrived(_) => ["Its nerves:", views.nerves(visit.mouth), views.look(surgery, listener)]
+    :finished(who, :climbing(0)) if who == listener.name => views.signs(visit)
+    :finished(_, :treating(_, _)) => [views.bite(visit.mouth)] + complaints(visit, listener)
+    :numbed(_, _) | :woke(_, _) | :opened => complaints(visit, listener)
+    :tapped(_, _, felt) if listener.is_outside() and not felt.is_empty() => {
+      ["It clutches its cheek: {views.pains(felt)}."]
+    }
+    else => []
   }
+}
 
-  if event == :finished(listener.name, :climbing(0)) { views.signs(visit) } else { [] }
+fn complaints(visit: Visit, listener: Dentist) -> List<Text> {
+  if listener.is_outside() { [views.complaints(visit.mouth.complaints())] } else { [] }
 }

@@ -67,6 +67,11 @@ pub fn Surgery.act(edit self, name: Str, action: Action) -> List<Event> {
       if visit.jaws.phase == :shut { fail Refusal.jaws_shut }
       climb(edit @team[seat], depth_of(row))
     }
+    :treat(suspect) => {
+      edit visit = @visit else fail Refusal.no_patient
+      if @team.any(dentist => dentist.is_treating(suspect.tooth)) { fail Refusal.tooth_taken }
+      visit.begin_treatment(edit @team[seat], suspect)
+    }
     :attend(care) => {
       edit visit = @visit else fail Refusal.no_patient
       visit.attend(@team[seat], care)
@@ -113,7 +118,9 @@ pub fn Surgery.tick(edit self) -> List<Event> {
   edit visit = @visit else return []
   var events = List<Event>()
   for edit dentist in @team {
-    if dentist.tick() is some(job) { events.push(:finished(dentist.name, job)) }
+    job = dentist.tick() else continue
+    events.push(:finished(dentist.name, job))
+    if job is :treating(suspect, _) { visit.finish_treatment(suspect) }
   }
 
   events += visit.tick(edit @rng)
@@ -121,6 +128,7 @@ pub fn Surgery.tick(edit self) -> List<Event> {
   events += spit_out(edit @team)
   if visit.is_leaving {
     events.push(:departed(visit.name))
+    if visit.is_cured() { @cures += 1 }
     @visit = none
   }
 

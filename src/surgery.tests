@@ -1,4 +1,7 @@
-import ./samples { sample_mouth }
+import ./samples { at, felt, sample_mouth, trouble }
+import ./tooth { Row }
+import ./mouth
+import ./nerve
 
 // Ann and Bob are outside the sample mouth, which gulps at 40 seconds, warns at 52 and shuts at 64.
 fn sample_surgery() -> Surgery {
@@ -45,4 +48,61 @@ test "a dismissed manticore warns before it frees the chair" {
   expect surgery.tick() is [:shut, :departed(_)]
   expect surgery.act("ann", :climb(:a)) fails :no_patient
   expect surgery.act("bob", :call_next) is [:arrived(_), ..]
+}
+
+fn send_in(edit surgery: Surgery, name: Str, row: Row) {
+  _ = surgery.act(name, :climb(row))
+  while surgery.dentist(name).job is not none { _ = surgery.tick() }
+}
+
+fn treat(edit surgery: Surgery, name: Str, suspect: mouth.Trouble) -> List<Event> {
+  var events = surgery.act(name, :treat(suspect))
+  while surgery.dentist(name).job is not none { events += surgery.tick() }
+  events
+}
+
+fn in_chair(surgery: Surgery) -> Visit { surgery.visit else panic("the chair is empty") }
+
+test "tools need free hands in the right row" {
+  var surgery = sample_surgery()
+  expect surgery.act("ann", :attend(:numb(:red))) fails :not_inside
+  send_in(edit surgery, "ann", :a)
+  expect surgery.act("ann", :attend(:tap(at("b2")))) fails :wrong_row
+  expect surgery.act("ann", :treat(trouble("b2", :cavity))) fails :wrong_row
+  expect surgery.act("ann", :attend(:tap(at("a1")))) == [:tapped("ann", 0, [felt("b2", :cavity)])]
+  _ = surgery.act("ann", :treat(trouble("a2", :cavity)))
+  expect surgery.act("ann", :attend(each(event.Care.tap(0), event.Care.numb(:red)))) fails :busy
+}
+
+test "a tooth takes one dentist, one filling, and no filing past a stump" {
+  var surgery = sample_surgery()
+  for name in ["ann", "bob"] { send_in(edit surgery, name, :a) }
+  _ = surgery.act("ann", :treat(trouble("a2", :cavity)))
+  expect surgery.act("bob", :treat(trouble("a2", :pressure))) fails :tooth_taken
+  for _ in 0..2 { _ = treat(edit surgery, "bob", trouble("a1", :pressure)) }
+  expect surgery.act("bob", :treat(trouble("a1", :pressure))) fails :only_a_stump
+  expect surgery.act("bob", :treat(trouble("a2", :cavity))) fails :already_filled
+}
+
+test "climbing out drops a job, and a swallow wakes every nerve" {
+  var surgery = sample_surgery()
+  send_in(edit surgery, "ann", :a)
+  _ = surgery.act("ann", :attend(:numb(:red)))
+  _ = surgery.act("ann", :treat(trouble("a2", :cavity)))
+  _ = surgery.act("ann", :climb_out)
+  expect not wait(edit surgery, 61).has(:shut) and in_chair(surgery).mouth.is_numb(at("a2"))
+  expect surgery.tick() == [:shut] and in_chair(surgery).mouth == sample_mouth()
+}
+
+test "a manticore is cured by treatment, and not by numbing" {
+  var surgery = sample_surgery()
+  send_in(edit surgery, "ann", :a)
+  send_in(edit surgery, "bob", :c)
+  for trunk in nerve.trunks() { _ = surgery.act("ann", :attend(:numb(trunk))) }
+  _ = treat(edit surgery, "ann", trouble("a2", :cavity))
+  for name in ["a7", "a7", "a2"] { _ = treat(edit surgery, "ann", trouble(name, :pressure)) }
+  expect treat(edit surgery, "bob", trouble("c4", :pressure)) is [_, _, :cured, :closing(true)]
+  expect surgery.act("bob", :treat(trouble("c4", :cavity))) fails :leaving
+  _ = wait(edit surgery, 12)
+  expect surgery.visit is none and surgery.cures == 1
 }

@@ -45,6 +45,11 @@ pub fn pains(felt: [Complaint]) -> Text {
     .join(", ")
 }
 
+pub fn bite(mouth: Mouth) -> Text {
+  shares = Row.all.map(row => "{mouth.bite.percent_on(row)}% on row {row.name}")
+  "The bite settles: {shares.join(", ")}."
+}
+
 pub fn heading(to: Depth) -> Text { row_at(to).map(row => "to row {row.name}") else "out" }
 
 fn whereabouts(dentist: Dentist) -> Text {

@@ -1,10 +1,11 @@
 // One manticore's time in the chair.
 import random { Rng }
-import ./dentist { Dentist }
-import ./event { Care, Event }
+import ./dentist { Dentist, Job, depth_of }
+import ./event { Care, Event, Refusal }
 import ./jaws { Calm, Jaws }
-import ./mouth { Mouth }
+import ./mouth { Ailment, Mouth, Trouble }
 import ./patient { Patient }
+import ./tooth { Tooth, row_of }
 
 pub data Visit {
   name: Text,
@@ -21,14 +22,63 @@ pub fn Visit.new(patient: Patient, edit rng: Rng) -> Visit {
   Visit { name: patient.name, mouth: patient.mouth, jaws: Jaws(random_calm(edit rng)) }
 }
 
+pub fn Visit.is_cured(self) -> Bool { @mouth.troubles().is_empty() }
+
+fn check_inside(dentist: Dentist) {
+  if dentist.job is not none { fail Refusal.busy }
+  if dentist.is_outside() { fail Refusal.not_inside }
+}
+
+fn check_reach(dentist: Dentist, tooth: Tooth) {
+  if dentist.job is not none { fail Refusal.busy }
+  if dentist.depth != depth_of(row_of(tooth)) { fail Refusal.wrong_row }
+}
+
 pub fn Visit.attend(edit self, dentist: Dentist, care: Care) -> List<Event> {
+  if @is_leaving { fail Refusal.leaving }
   match care {
+    :tap(tooth) => {
+      check_reach(dentist, tooth)
+      [:tapped(dentist.name, tooth, @mouth.tap(tooth))]
+    }
+    :numb(nerve) => {
+      check_inside(dentist)
+      if @mouth.numbed.has(nerve) { fail Refusal.already_numb }
+      @mouth.numb(nerve)
+      [:numbed(dentist.name, nerve)]
+    }
+    :wake(nerve) => {
+      check_inside(dentist)
+      if not @mouth.numbed.has(nerve) { fail Refusal.not_numb }
+      @mouth.wake(nerve)
+      [:woke(dentist.name, nerve)]
+    }
     :dismiss => {
       @is_leaving = true
       [:dismissed(dentist.name)]
     }
   }
 }
+
+table seconds_to_treat(ailment: Ailment) -> Int {
+  :cavity   => 8
+  :pressure => 4
+}
+
+// The tooth doesn't change until the job is finished, so it can be dropped at any time.
+pub fn Visit.begin_treatment(self, edit dentist: Dentist, suspect: Trouble) -> List<Event> {
+  if @is_leaving { fail Refusal.leaving }
+  check_reach(dentist, suspect.tooth)
+  if not @mouth.can_treat(suspect) {
+    fail if suspect.ailment == :cavity { Refusal.already_filled } else { Refusal.only_a_stump }
+  }
+
+  job = Job.treating(suspect, seconds_to_treat(suspect.ailment))
+  dentist.job = job
+  [:began(dentist.name, job)]
+}
+
+pub fn Visit.finish_treatment(edit self, suspect: Trouble) { @mouth.treat(suspect) }
 
 // Lets a second pass.
 pub fn Visit.tick(edit self, edit rng: Rng) -> List<Event> {
@@ -37,11 +87,22 @@ pub fn Visit.tick(edit self, edit rng: Rng) -> List<Event> {
     result.has(:closing(@is_leaving))
   }
 
-  phase = @jaws.tick(@is_leaving, random_calm(edit rng)) else return []
-  match phase {
-    :gulping => [:gulping]
-    :closing => [:closing(@is_leaving)]
-    :shut => [:shut]
-    :relaxed => [:opened]
+  var events = List<Event>()
+  if not @is_leaving and @is_cured() {
+    @is_leaving = true
+    events.push(:cured)
   }
+
+  match @jaws.tick(@is_leaving, random_calm(edit rng)) {
+    none => {}
+    :gulping => events.push(:gulping)
+    :closing => events.push(:closing(@is_leaving))
+    :shut => {
+      @mouth.wake_all()
+      events.push(:shut)
+    }
+    :relaxed => events.push(:opened)
+  }
+
+  events
 }
