@@ -2,6 +2,7 @@
 import ./event { Action }
 import ./mouth { Trouble }
 import ./nerve { Nerve }
+import ./temper { Comfort }
 import ./tooth { Row, Tooth, tooth_named }
 
 pub const max_name_size = 16
@@ -34,6 +35,9 @@ pub fn parse(line: [u8]) -> Command {
     ["wake", nerve] => :act(:attend(:wake(parse_nerve(nerve))))
     ["fill", tooth] => :act(:treat(Trouble { tooth: parse_tooth(tooth), ailment: :cavity }))
     ["file", tooth] => :act(:treat(Trouble { tooth: parse_tooth(tooth), ailment: :pressure }))
+    [word] if Comfort.from_name(word) is some(comfort) => :act(:attend(:soothe(comfort)))
+    ["soothe", ..] => fail BadCommand { advice: "Soothe it with `sing`, `scratch` or `praise`." }
+    ["warn"] => :act(:attend(:warn))
     ["dismiss"] => :act(:attend(:dismiss))
     ["look"] => :look
     ["nerves"] => :nerves

@@ -2,12 +2,13 @@
 import ./dentist { Job }
 import ./mouth { Complaint, Trouble }
 import ./nerve { Nerve }
+import ./temper { Comfort }
 import ./tooth { Row, Tooth }
 
 pub type Action = call_next | climb(Row) | climb_out | treat(Trouble) | attend(Care)
 
 // Something that's done for the manticore in the chair.
-pub type Care = tap(Tooth) | numb(Nerve) | wake(Nerve) | dismiss
+pub type Care = tap(Tooth) | numb(Nerve) | wake(Nerve) | soothe(Comfort) | warn | dismiss
 
 pub table Refusal | advice: Str {
   no_patient      | "The chair is empty. Type `next` to call in a manticore."
@@ -24,6 +25,9 @@ pub table Refusal | advice: Str {
   already_numb    | "That nerve is already numb."
   not_numb        | "Nobody has numbed that nerve. See `nerves`."
   leaving         | "It's on its way out, and won't hold still."
+  not_outside     | "That's a job for someone outside."
+  no_whim         | "It doesn't want fussing over just now. Watch for a sign."
+  no_swallow      | "Its throat is still. There's nothing to warn of."
 }
 
 pub type Event =
@@ -37,6 +41,11 @@ pub type Event =
   | tapped(who: Text, tooth: Tooth, felt: List<Complaint>)
   | numbed(who: Text, nerve: Nerve)
   | woke(who: Text, nerve: Nerve)
+  | howled
+  | whim(Comfort)
+  | soothed(who: Text, comfort: Comfort, was_wanted: Bool)
+  | warned(who: Text, seconds: Int)
+  | fed_up
   | cured
   | gulping
   | closing(is_leaving: Bool)

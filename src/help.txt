@@ -7,6 +7,10 @@ Inside
   tap TOOTH          jar a tooth in your row, and its neighbors: a live ache flinches
   fill TOOTH         cure a cavity, and leave the tooth a notch taller
   file TOOTH         take a notch off, and shift its pressure onto the others
+                     (numb a tooth before you fill or file it!)
+Outside
+  sing, scratch, praise   soothe it, when it shows you which it wants
+  warn               call out a swallow when its throat bobs, and spare its patience
 Anywhere
   next               call in a manticore
   climb ROW          climb to row a, b or c (2 seconds a row)

@@ -12,9 +12,11 @@ pub fn narrate(event: Event, surgery: Surgery, listener: Dentist) -> Text? {
   // Everyone hears the warning, wherever they are.
   claim if event is :closing(_) { result is not none }
 
-  is_sign = event is :gulping
+  is_sign = event is :gulping | :whim(_)
   if is_sign and not listener.is_outside() { return none }
-  ([describe(event)] + follow_up(event, surgery, listener)).join("\n")
+  ([describe(event) + patience_after(event, surgery)] + follow_up(event, surgery, listener)).join(
+    "\n"
+  )
 }
 
 fn describe(event: Event) -> Text {
@@ -32,6 +34,13 @@ fn describe(event: Event) -> Text {
     }
     :numbed(who, nerve) => "{who} numbs {nerve.name}."
     :woke(who, nerve) => "{who} rubs the numbing paste off {nerve.name}."
+    :howled => "It HOWLS. That tooth wasn't numb."
+    :whim(comfort) => comfort.hint
+    :soothed(who, comfort, was_wanted) => {
+      "{who} {comfort.deed}. {if was_wanted { "It settles a little." } else { "It is insulted." }}"
+    }
+    :warned(who, seconds) => "! {who} shouts a warning! {views.countdown(seconds)}"
+    :fed_up => "Its tail lashes. It has run out of patience."
     :cured => "It tries its bite, blinks, and purrs like a rockslide. Cured!"
     :gulping => views.gulping
     :closing(is_leaving) => {
@@ -67,6 +76,21 @@ fn describe_finish(who: Str, job: Job) -> Text {
       :cavity => "{who} has filled {tooth_name(suspect.tooth)}, which now stands a notch taller."
       :pressure => "{who} has filed {tooth_name(suspect.tooth)} down a notch."
     }
+  }
+}
+
+// Returns a note of the patience that's left, if this is the kind of event that changes it.
+fn patience_after(event: Event, surgery: Surgery) -> Text {
+  visit = surgery.visit else return ""
+  match event {
+    :tapped(_, _, _)
+        | :numbed(_, _)
+        | :finished(_, :treating(_, _))
+        | :soothed(_, _, _)
+        | :shut => {
+      " [patience {visit.temper.patience}]"
+    }
+    else => ""
   }
 }
 

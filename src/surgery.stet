@@ -120,11 +120,12 @@ pub fn Surgery.tick(edit self) -> List<Event> {
   for edit dentist in @team {
     job = dentist.tick() else continue
     events.push(:finished(dentist.name, job))
-    if job is :treating(suspect, _) { visit.finish_treatment(suspect) }
+    if job is :treating(suspect, _) { events += visit.finish_treatment(suspect) }
   }
 
   events += visit.tick(edit @rng)
   if visit.jaws.phase != :shut { return events }
+  if @team.any(dentist => not dentist.is_outside()) { visit.temper.annoy(:mouthful_of_dentist) }
   events += spit_out(edit @team)
   if visit.is_leaving {
     events.push(:departed(visit.name))

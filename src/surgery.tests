@@ -2,6 +2,7 @@ import ./samples { at, felt, sample_mouth, trouble }
 import ./tooth { Row }
 import ./mouth
 import ./nerve
+import ./temper
 
 // Ann and Bob are outside the sample mouth, which gulps at 40 seconds, warns at 52 and shuts at 64.
 fn sample_surgery() -> Surgery {
@@ -105,4 +106,50 @@ test "a manticore is cured by treatment, and not by numbing" {
   expect surgery.act("bob", :treat(trouble("c4", :cavity))) fails :leaving
   _ = wait(edit surgery, 12)
   expect surgery.visit is none and surgery.cures == 1
+}
+
+fn patience(surgery: Surgery) -> Int { in_chair(surgery).temper.patience }
+
+test "only the comfort that it wants, given from outside, restores patience" {
+  comfort = each(temper.Comfort.all)
+  var surgery = sample_surgery()
+  send_in(edit surgery, "ann", :a)
+  [:whim(wanted)] = wait(edit surgery, 33) else panic("no whim")
+  expect patience(surgery) == 93
+  expect surgery.act("ann", :attend(:soothe(comfort))) fails :not_outside
+  _ = surgery.act("bob", :attend(:soothe(comfort)))
+  expect patience(surgery) == if comfort == wanted { 99 } else { 91 }
+  expect surgery.act("bob", :attend(:soothe(wanted))) fails :no_whim
+}
+
+test "a colleague's warning is twice as long, and spares patience for that one swallow" {
+  var surgery = sample_surgery()
+  send_in(edit surgery, "ann", :a)
+  expect surgery.act("bob", :attend(:warn)) fails :no_swallow
+  expect wait(edit surgery, 38).last() == :gulping
+  expect surgery.act("ann", :attend(:warn)) fails :not_outside
+  _ = surgery.act("ann", :climb_out)
+
+  var unwarned = copy surgery
+  expect surgery.act("bob", :attend(:warn)) == [:warned("bob", 24)]
+  expect wait(edit surgery, 130).count(event => event == :shut) == 2
+  _ = wait(edit unwarned, 130)
+  expect patience(surgery) == patience(unwarned) + 4
+}
+
+test "treating a live tooth costs far more than numbing it first" {
+  is_numbed = each(true, false)
+  var surgery = sample_surgery()
+  send_in(edit surgery, "ann", :a)
+  if is_numbed { _ = surgery.act("ann", :attend(:numb(:blue))) }
+  expect treat(edit surgery, "ann", trouble("a7", :pressure)).has(:howled) != is_numbed
+  expect patience(surgery) == if is_numbed { 96 } else { 87 }
+}
+
+test "a manticore that's fed up still gives the whole warning" {
+  var surgery = sample_surgery()
+  send_in(edit surgery, "ann", :a)
+  for _ in 0..20 { _ = surgery.act("ann", :attend(:tap(at("a2")))) }
+  expect wait(edit surgery, 12) == [:fed_up, :closing(true)]
+  expect surgery.tick() is [:shut, :caught("ann"), :departed(_)] and surgery.cures == 0
 }

@@ -11,7 +11,11 @@ import ./event { Refusal }
 pub fn look(surgery: Surgery, viewer: Dentist) -> Text {
   team = "Team: {surgery.team.map(dentist => whereabouts(dentist)).join(", ")}."
   visit = surgery.visit else return "{team}\n{Refusal.no_patient.advice}"
-  var lines: List<Text> = [visit.name, rows(visit.mouth), team]
+  var lines: List<Text> = [
+    "{visit.name} [patience {visit.temper.patience}]",
+    rows(visit.mouth),
+    team,
+  ]
   if viewer.is_outside() { lines += signs(visit) }
   if visit.jaws.phase == :shut { lines.push(Refusal.jaws_shut.advice) }
   if visit.jaws.phase == :closing { lines.push("!! {countdown(visit.jaws.seconds_left)}") }
@@ -21,11 +25,12 @@ pub fn look(surgery: Surgery, viewer: Dentist) -> Text {
 // Returns the lines about what can only be seen from outside.
 pub fn signs(visit: Visit) -> List<Text> {
   var lines: List<Text> = [complaints(visit.mouth.complaints())]
+  if visit.temper.whim is some(comfort) { lines.push(comfort.hint) }
   if visit.jaws.phase == :gulping { lines.push(gulping) }
   lines
 }
 
-pub const gulping = "! Its throat bobs. A swallow is coming, and they can't tell in there."
+pub const gulping = "! Its throat bobs. A swallow is coming: `warn` the others."
 
 pub fn countdown(seconds: Int) -> Text {
   "The jaws close in {seconds.with_noun("second", "seconds")}."

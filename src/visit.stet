@@ -5,13 +5,16 @@ import ./event { Care, Event, Refusal }
 import ./jaws { Calm, Jaws }
 import ./mouth { Ailment, Mouth, Trouble }
 import ./patient { Patient }
+import ./temper { Temper }
 import ./tooth { Tooth, row_of }
 
 pub data Visit {
   name: Text,
   mouth: Mouth,
   jaws: Jaws,
-  is_leaving: Bool = false,  // It leaves when its jaws next shut.
+  temper: Temper = Temper {},
+  is_swallow_announced: Bool = false,  // Whether a colleague has warned of the coming swallow.
+  is_leaving: Bool = false,            // It leaves when its jaws next shut.
 }
 
 fn random_calm(edit rng: Rng) -> Calm { rng.between(40, 70) }
@@ -29,6 +32,10 @@ fn check_inside(dentist: Dentist) {
   if dentist.is_outside() { fail Refusal.not_inside }
 }
 
+fn check_outside(dentist: Dentist) {
+  if not dentist.is_outside() { fail Refusal.not_outside }
+}
+
 fn check_reach(dentist: Dentist, tooth: Tooth) {
   if dentist.job is not none { fail Refusal.busy }
   if dentist.depth != depth_of(row_of(tooth)) { fail Refusal.wrong_row }
@@ -39,12 +46,15 @@ pub fn Visit.attend(edit self, dentist: Dentist, care: Care) -> List<Event> {
   match care {
     :tap(tooth) => {
       check_reach(dentist, tooth)
-      [:tapped(dentist.name, tooth, @mouth.tap(tooth))]
+      felt = @mouth.tap(tooth)
+      @temper.annoy(if felt.is_empty() { :tap } else { :flinch })
+      [:tapped(dentist.name, tooth, felt)]
     }
     :numb(nerve) => {
       check_inside(dentist)
       if @mouth.numbed.has(nerve) { fail Refusal.already_numb }
       @mouth.numb(nerve)
+      @temper.annoy(:numbing)
       [:numbed(dentist.name, nerve)]
     }
     :wake(nerve) => {
@@ -52,6 +62,17 @@ pub fn Visit.attend(edit self, dentist: Dentist, care: Care) -> List<Event> {
       if not @mouth.numbed.has(nerve) { fail Refusal.not_numb }
       @mouth.wake(nerve)
       [:woke(dentist.name, nerve)]
+    }
+    :soothe(comfort) => {
+      check_outside(dentist)
+      if @temper.whim is none { fail Refusal.no_whim }
+      [:soothed(dentist.name, comfort, @temper.soothe(comfort))]
+    }
+    :warn => {
+      check_outside(dentist)
+      seconds = @jaws.seconds_until_shut() else fail Refusal.no_swallow
+      @is_swallow_announced = true
+      [:warned(dentist.name, seconds)]
     }
     :dismiss => {
       @is_leaving = true
@@ -78,7 +99,23 @@ pub fn Visit.begin_treatment(self, edit dentist: Dentist, suspect: Trouble) -> L
   [:began(dentist.name, job)]
 }
 
-pub fn Visit.finish_treatment(edit self, suspect: Trouble) { @mouth.treat(suspect) }
+pub fn Visit.finish_treatment(edit self, suspect: Trouble) -> List<Event> {
+  @mouth.treat(suspect)
+  is_painless = @mouth.is_numb(suspect.tooth)
+  @temper.annoy(if is_painless { :painless_treatment } else { :painful_treatment })
+  if is_painless { [] } else { [:howled] }
+}
+
+fn Visit.tick_mood(edit self, edit rng: Rng) -> List<Event> {
+  if @is_leaving { return [] }
+  whim = @temper.tick(edit rng)
+  @is_leaving = @is_cured() or @temper.patience == 0
+  if @is_leaving {
+    return [if @is_cured() { :cured } else { :fed_up }]
+  }
+
+  if whim is some(comfort) { [:whim(comfort)] } else { [] }
+}
 
 // Lets a second pass.
 pub fn Visit.tick(edit self, edit rng: Rng) -> List<Event> {
@@ -87,18 +124,17 @@ pub fn Visit.tick(edit self, edit rng: Rng) -> List<Event> {
     result.has(:closing(@is_leaving))
   }
 
-  var events = List<Event>()
-  if not @is_leaving and @is_cured() {
-    @is_leaving = true
-    events.push(:cured)
-  }
-
+  var events = @tick_mood(edit rng)
   match @jaws.tick(@is_leaving, random_calm(edit rng)) {
     none => {}
     :gulping => events.push(:gulping)
-    :closing => events.push(:closing(@is_leaving))
+    :closing => {
+      if not @is_leaving and not @is_swallow_announced { @temper.annoy(:unannounced_swallow) }
+      events.push(:closing(@is_leaving))
+    }
     :shut => {
       @mouth.wake_all()
+      @is_swallow_announced = false
       events.push(:shut)
     }
     :relaxed => events.push(:opened)
