@@ -1,13 +1,13 @@
 // Reads the lines that players type.
 import ./event { Action }
-import ./mouth { Trouble }
+import ./mouth { Ailment, Trouble }
 import ./nerve { Nerve }
 import ./temper { Comfort }
 import ./tooth { Row, Tooth, tooth_named }
 
 pub const max_name_size = 16
 
-pub type Command = act(Action) | say(Text) | look | nerves | help | quit
+pub type Command = act(Action) | say(Text) | look | nerves | chart | help | quit
 
 // A line that isn't a command, with advice for whoever typed it.
 pub data BadCommand { advice: Text }
@@ -38,7 +38,11 @@ pub fn parse(line: [u8]) -> Command {
     [word] if Comfort.from_name(word) is some(comfort) => :act(:attend(:soothe(comfort)))
     ["soothe", ..] => fail BadCommand { advice: "Soothe it with `sing`, `scratch` or `praise`." }
     ["warn"] => :act(:attend(:warn))
+    ["guess", tooth, ailment] => {
+      :act(:attend(:guess(Trouble { tooth: parse_tooth(tooth), ailment: parse_ailment(ailment) })))
+    }
     ["dismiss"] => :act(:attend(:dismiss))
+    ["chart"] => :chart
     ["look"] => :look
     ["nerves"] => :nerves
     ["say", _, ..] => :say(text["say".size..].trim())
@@ -58,4 +62,8 @@ fn parse_tooth(word: Str) -> Tooth {
 
 fn parse_nerve(word: Str) -> Nerve {
   Nerve.from_name(word) else fail BadCommand { advice: "There's no such nerve. See `nerves`." }
+}
+
+fn parse_ailment(word: Str) -> Ailment {
+  Ailment.from_name(word) else fail BadCommand { advice: "A guess is `cavity` or `pressure`." }
 }

@@ -8,7 +8,14 @@ import ./tooth { Row, Tooth }
 pub type Action = call_next | climb(Row) | climb_out | treat(Trouble) | attend(Care)
 
 // Something that's done for the manticore in the chair.
-pub type Care = tap(Tooth) | numb(Nerve) | wake(Nerve) | soothe(Comfort) | warn | dismiss
+pub type Care =
+  | tap(Tooth)
+  | numb(Nerve)
+  | wake(Nerve)
+  | soothe(Comfort)
+  | warn
+  | guess(Trouble)
+  | dismiss
 
 pub table Refusal | advice: Str {
   no_patient      | "The chair is empty. Type `next` to call in a manticore."
@@ -28,6 +35,7 @@ pub table Refusal | advice: Str {
   not_outside     | "That's a job for someone outside."
   no_whim         | "It doesn't want fussing over just now. Watch for a sign."
   no_swallow      | "Its throat is still. There's nothing to warn of."
+  no_chart        | "No manticore has left a chart yet."
 }
 
 pub type Event =
@@ -41,6 +49,7 @@ pub type Event =
   | tapped(who: Text, tooth: Tooth, felt: List<Complaint>)
   | numbed(who: Text, nerve: Nerve)
   | woke(who: Text, nerve: Nerve)
+  | guessed(who: Text, suspect: Trouble)
   | howled
   | whim(Comfort)
   | soothed(who: Text, comfort: Comfort, was_wanted: Bool)

@@ -18,5 +18,7 @@ Anywhere
   say WORDS          talk to the team
   look               see the mouth and the team
   nerves             see which teeth are on which nerves
+  guess TOOTH KIND   note a `cavity` or `pressure` on the chart, as treating it does
+  chart              see the last manticore's chart again
   dismiss            send the manticore home as it is
   help, quit

@@ -61,6 +61,10 @@ fn Hub.obey(edit self, edit tx: Tx, name: Str, order: Command) {
       visit = @surgery.visit else fail Refusal.no_patient
       @tell(edit tx, name, views.nerves(visit.mouth))
     }
+    :chart => {
+      departed = @surgery.last_visit else fail Refusal.no_chart
+      @tell(edit tx, name, views.final_chart(departed))
+    }
     :help => @tell(edit tx, name, help.trim_end())
     :quit => {
       @tell(edit tx, name, "Goodbye.")

@@ -34,6 +34,8 @@ fn describe(event: Event) -> Text {
     }
     :numbed(who, nerve) => "{who} numbs {nerve.name}."
     :woke(who, nerve) => "{who} rubs the numbing paste off {nerve.name}."
+    :guessed(who, suspect) =>
+      "{who} writes on the chart: {tooth_name(suspect.tooth)}, {suspect.ailment.name}."
     :howled => "It HOWLS. That tooth wasn't numb."
     :whim(comfort) => comfort.hint
     :soothed(who, comfort, was_wanted) => {
@@ -98,6 +100,11 @@ fn patience_after(event: Event, surgery: Surgery) -> Text {
 fn follow_up(event: Event, surgery: Surgery, listener: Dentist) -> List<Text> {
   if event == :joined(listener.name) {
     return ["Type `help` to learn the trade.", views.look(surgery, listener)]
+  }
+
+  if event is :departed(_) and surgery.last_visit is some(departed) {
+    tally = surgery.cures.with_noun("manticore", "manticores")
+    return [views.final_chart(departed), "{tally} cured so far. Type `next` when you're ready."]
   }
 
   visit = surgery.visit else return []

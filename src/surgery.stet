@@ -4,12 +4,14 @@ import random { Rng }
 import ./dentist { Dentist, Depth, depth_of, max_depth }
 import ./event { Action, Event, Refusal }
 import ./jaws { Jaws }
+import ./mouth { Trouble }
 import ./patient { next_patient }
 import ./visit { Visit }
 
 pub type Surgery {
   pub readonly team: List<Dentist> = [],
   pub readonly visit: Visit? = none,
+  pub readonly last_visit: Visit? = none,
   pub readonly cures: Int = 0,
   rng: Rng,
 }
@@ -19,6 +21,13 @@ pub type Surgery {
   // Nobody is left inside shut jaws, or in a manticore that has gone.
   claim if @visit is none or @visit?.jaws.phase == :shut {
     every dentist in @team { dentist.depth == 0 and dentist.job is none }
+  }
+
+  // Whatever is wrong in the mouth is on its chart.
+  claim if @visit is some(visit) {
+    every trouble: Trouble {
+      if visit.mouth.has(trouble.tooth, trouble.ailment) { visit.chart.troubles.has(trouble) }
+    }
   }
 
 spec fn Surgery.jaws(self) -> Jaws? { @visit?.jaws }
@@ -130,7 +139,7 @@ pub fn Surgery.tick(edit self) -> List<Event> {
   if visit.is_leaving {
     events.push(:departed(visit.name))
     if visit.is_cured() { @cures += 1 }
-    @visit = none
+    @last_visit = @visit.take()
   }
 
   events

@@ -1,12 +1,13 @@
 // What a player sees when they ask.
 import unicode
+import ./chart { Finding }
 import ./dentist { Dentist, Depth, row_at }
-import ./mouth { Complaint, Mouth }
+import ./event { Refusal }
+import ./mouth { Complaint, Mouth, Trouble }
 import ./nerve { Nerve }
 import ./surgery { Surgery }
 import ./tooth { Row, Tooth, teeth_per_row, tooth_count, tooth_name }
 import ./visit { Visit }
-import ./event { Refusal }
 
 pub fn look(surgery: Surgery, viewer: Dentist) -> Text {
   team = "Team: {surgery.team.map(dentist => whereabouts(dentist)).join(", ")}."
@@ -93,4 +94,33 @@ fn nerve_row(mouth: Mouth, nerve: Nerve) -> List<Text> {
   }
 
   ["{indent}{nerve.name}{state}", teeth.join(" ")]
+}
+
+pub fn final_chart(visit: Visit) -> Text {
+  findings = visit.chart.findings()
+  var cells: List<List<Text>> = [["Tooth", "Your guess", "The truth", "Felt at", "In the end"]]
+  cells += findings.map(finding => finding_row(visit, finding))
+  found = findings.count(finding => finding.verdict == :found)
+  imagined = findings.count(finding => finding.verdict == :imagined)
+  outcome = if visit.is_cured() { "cured" } else { "still in pain" }
+  "--- The chart of {visit.name}: {outcome} ---\n"
+    + unicode.format_table(cells, [])
+    + "You found {found} of {visit.chart.troubles.size} troubles, "
+    + "with {imagined.with_noun("wrong guess", "wrong guesses")}."
+}
+
+fn finding_row(visit: Visit, finding: Finding) -> List<Text> {
+  Trouble { tooth, ailment } = finding.trouble
+  if finding.verdict == :imagined {
+    return [tooth_name(tooth), ailment.name, "no {ailment.name}"]
+  }
+
+  origin = if visit.chart.on_arrival.has(finding.trouble) { "" } else { ", once the bite shifted" }
+  [
+    tooth_name(tooth),
+    if finding.verdict == :found { ailment.name } else { "(missed)" },
+    "{ailment.name}{origin}",
+    tooth_name(visit.mouth.roots[tooth].felt_at),
+    if visit.mouth.has(tooth, ailment) { "still hurts" } else { "gone" },
+  ]
 }

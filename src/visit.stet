@@ -1,5 +1,6 @@
 // One manticore's time in the chair.
 import random { Rng }
+import ./chart { Chart }
 import ./dentist { Dentist, Job, depth_of }
 import ./event { Care, Event, Refusal }
 import ./jaws { Calm, Jaws }
@@ -12,6 +13,7 @@ pub data Visit {
   name: Text,
   mouth: Mouth,
   jaws: Jaws,
+  chart: Chart,
   temper: Temper = Temper {},
   is_swallow_announced: Bool = false,  // Whether a colleague has warned of the coming swallow.
   is_leaving: Bool = false,            // It leaves when its jaws next shut.
@@ -22,7 +24,12 @@ fn random_calm(edit rng: Rng) -> Calm { rng.between(40, 70) }
 pub fn Visit.new(patient: Patient, edit rng: Rng) -> Visit {
   claim result.jaws.phase == :relaxed
 
-  Visit { name: patient.name, mouth: patient.mouth, jaws: Jaws(random_calm(edit rng)) }
+  Visit {
+    name: patient.name,
+    mouth: patient.mouth,
+    jaws: Jaws(random_calm(edit rng)),
+    chart: Chart(patient.mouth),
+  }
 }
 
 pub fn Visit.is_cured(self) -> Bool { @mouth.troubles().is_empty() }
@@ -42,7 +49,7 @@ fn check_reach(dentist: Dentist, tooth: Tooth) {
 }
 
 pub fn Visit.attend(edit self, dentist: Dentist, care: Care) -> List<Event> {
-  if @is_leaving { fail Refusal.leaving }
+  if @is_leaving and care is not :guess(_) | :warn { fail Refusal.leaving }
   match care {
     :tap(tooth) => {
       check_reach(dentist, tooth)
@@ -74,6 +81,10 @@ pub fn Visit.attend(edit self, dentist: Dentist, care: Care) -> List<Event> {
       @is_swallow_announced = true
       [:warned(dentist.name, seconds)]
     }
+    :guess(suspect) => {
+      @chart.guess(suspect)
+      [:guessed(dentist.name, suspect)]
+    }
     :dismiss => {
       @is_leaving = true
       [:dismissed(dentist.name)]
@@ -101,6 +112,8 @@ pub fn Visit.begin_treatment(self, edit dentist: Dentist, suspect: Trouble) -> L
 
 pub fn Visit.finish_treatment(edit self, suspect: Trouble) -> List<Event> {
   @mouth.treat(suspect)
+  @chart.guess(suspect)
+  @chart.observe(@mouth)
   is_painless = @mouth.is_numb(suspect.tooth)
   @temper.annoy(if is_painless { :painless_treatment } else { :painful_treatment })
   if is_painless { [] } else { [:howled] }
