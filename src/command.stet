@@ -36,7 +36,6 @@ pub fn parse(line: [u8]) -> Command {
     ["fill", tooth] => :act(:treat(Trouble { tooth: parse_tooth(tooth), ailment: :cavity }))
     ["file", tooth] => :act(:treat(Trouble { tooth: parse_tooth(tooth), ailment: :pressure }))
     [word] if Comfort.from_name(word) is some(comfort) => :act(:attend(:soothe(comfort)))
-    ["soothe", ..] => fail BadCommand { advice: "Soothe it with `sing`, `scratch` or `praise`." }
     ["warn"] => :act(:attend(:warn))
     ["guess", tooth, ailment] => {
       :act(:attend(:guess(Trouble { tooth: parse_tooth(tooth), ailment: parse_ailment(ailment) })))
@@ -48,6 +47,11 @@ pub fn parse(line: [u8]) -> Command {
     ["say", _, ..] => :say(text["say".size..].trim())
     ["help"] => :help
     ["quit"] => :quit
+    ["tap" | "fill" | "file", ..] => fail BadCommand { advice: "Name one tooth, from a1 to c8." }
+    ["numb" | "wake", ..] => fail BadCommand { advice: "Name one nerve. See `nerves`." }
+    ["climb", ..] => fail BadCommand { advice: "Name one row: a, b or c." }
+    ["guess", ..] => fail BadCommand { advice: "Try `guess b3 cavity` or `guess b3 pressure`." }
+    ["soothe", ..] => fail BadCommand { advice: "Soothe it with `sing`, `scratch` or `praise`." }
     else => fail BadCommand { advice: "That isn't a command. Try `help`." }
   }
 }

@@ -148,3 +148,15 @@ test "a server that stalls doesn't take the time out of a warning" with scenario
     expect heard.contains("ann is outside") and not heard.contains("still inside")
   })
 }
+
+test "a lone player is shown how to check their numbing" with scenarios {
+  with_server(() => {
+    join(["ann"])
+    _ = send("ann", "next")
+    climb("ann", "a")
+    expect send("ann", "numb") == "Name one nerve. See `nerves`.\n"
+    expect send("ann", "numb red").ends_with("Someone will have to climb `out` and see.\n")
+    _ = send("ann", "numb blue\nout")
+    _ = await_text("ann", "With red and blue numb, it shrugs: nothing hurts.")
+  })
+}

@@ -112,6 +112,9 @@ fn follow_up(event: Event, surgery: Surgery, listener: Dentist) -> List<Text> {
     :arrived(_) => ["Its nerves:", views.nerves(visit.mouth), views.look(surgery, listener)]
     :finished(who, :climbing(0)) if who == listener.name => views.signs(visit)
     :finished(_, :treating(_, _)) => [views.bite(visit.mouth)] + complaints(visit, listener)
+    :numbed(_, _) if not surgery.team.any(dentist => dentist.is_outside()) => {
+      ["Did that help? Someone will have to climb `out` and see."]
+    }
     :numbed(_, _) | :woke(_, _) | :opened => complaints(visit, listener)
     :tapped(_, _, felt) if listener.is_outside() and not felt.is_empty() => {
       ["It clutches its cheek: {views.pains(felt)}."]
@@ -121,5 +124,5 @@ fn follow_up(event: Event, surgery: Surgery, listener: Dentist) -> List<Text> {
 }
 
 fn complaints(visit: Visit, listener: Dentist) -> List<Text> {
-  if listener.is_outside() { [views.complaints(visit.mouth.complaints())] } else { [] }
+  if listener.is_outside() { [views.complaints(visit.mouth)] } else { [] }
 }

@@ -25,7 +25,7 @@ pub fn look(surgery: Surgery, viewer: Dentist) -> Text {
 
 // Returns the lines about what can only be seen from outside.
 pub fn signs(visit: Visit) -> List<Text> {
-  var lines: List<Text> = [complaints(visit.mouth.complaints())]
+  var lines: List<Text> = [complaints(visit.mouth)]
   if visit.temper.whim is some(comfort) { lines.push(comfort.hint) }
   if visit.jaws.phase == :gulping { lines.push(gulping) }
   lines
@@ -37,9 +37,16 @@ pub fn countdown(seconds: Int) -> Text {
   "The jaws close in {seconds.with_noun("second", "seconds")}."
 }
 
-pub fn complaints(felt: [Complaint]) -> Text {
-  if felt.is_empty() { return "It shrugs: nothing hurts just now." }
-  "It points with its tail: {pains(felt)}."
+pub fn complaints(mouth: Mouth) -> Text {
+  felt = mouth.complaints()
+  gesture = if felt.is_empty() {
+    "shrugs: nothing hurts"
+  } else {
+    "points with its tail: {pains(felt)}"
+  }
+
+  if mouth.numbed.is_empty() { return "It {gesture}." }
+  "With {mouth.numbed.map(nerve => nerve.name).join(" and ")} numb, it {gesture}."
 }
 
 pub fn pains(felt: [Complaint]) -> Text {
