@@ -160,3 +160,105 @@ test "a lone player is shown how to check their numbing" with scenarios {
     _ = await_text("ann", "With red and blue numb, it shrugs: nothing hurts.")
   })
 }
+
+// The rest of this file is a team that plays from nothing but the text that it's sent. Ann works
+// inside, while Bob watches the manticore.
+
+// Bob sees to any whim, and to any swallow.
+fn tend() {
+  view = send("bob", "look")
+  for (sign, comfort) in [("ears", "sing"), ("hind leg", "scratch"), ("reflection", "praise")] {
+    if view.contains(sign) { _ = send("bob", comfort) }
+  }
+
+  if view.contains("Its throat bobs") and not view.contains("Cured!") {
+    _ = send("bob", "warn")
+    expect send("ann", "out").contains("! bob shouts a warning!")
+    expect not await_text("bob", "creak open").contains("still inside")
+  }
+}
+
+fn work_in(row: Str) {
+  wait(3s)  // People take a moment to type.
+  tend()
+  if not send("ann", "climb {row}").contains("already there") {
+    _ = await_text("ann", "ann is in row {row}")
+  }
+}
+
+// Returns the pains that Bob can see now, such as "a stab at b2".
+fn pains() -> List<Text> {
+  _ = receive("bob")
+  view = send("bob", "look")
+  list = view.cut_text("its tail: ").1 else return []
+  list.cut('.').0.split_text(", ").map(pain => "{pain}")
+}
+
+fn teeth_on(nerve: Str) -> List<Text> {
+  _ = receive("ann")
+  outline = send("ann", "nerves")
+  line = outline.lines().first_where(line => line.words().first() == nerve) else panic("no nerve")
+  line.words().filter(word => word.size == 2).map(word => "{word}")
+}
+
+fn silences(nerve: Str, pain: Str) -> Bool {
+  work_in("a")
+  _ = send("ann", "numb {nerve}")
+  is_quiet = not pains().has(pain)
+  _ = send("ann", "wake {nerve}")
+  is_quiet
+}
+
+fn trace_to_twig(pain: Str) -> Text {
+  trunk = if teeth_on("red").has(pain.last_bytes(2)) { "red" } else { "blue" }
+  branch = if silences("{trunk}1", pain) { "{trunk}1" } else { "{trunk}2" }
+  if silences("{branch}a", pain) { "{branch}a" } else { "{branch}b" }
+}
+
+// Returns whether that cured the manticore.
+fn treat(tooth: Str, twig: Str, tool: Str) -> Bool {
+  work_in(tooth[..1])
+  if not send("ann", "numb {twig}\n{tool} {tooth}").contains("It will take") {
+    _ = send("ann", "wake {twig}")
+    return false
+  }
+
+  is_cured = await_text("ann", "The bite settles").contains("Cured!")
+  _ = send("ann", if is_cured { "out" } else { "wake {twig}" })
+  is_cured
+}
+
+// Treats each tooth on the pain's twig that flinches, until the pain stops. Returns whether that
+// cured the manticore.
+fn relieve(pain: Str) -> Bool {
+  twig = trace_to_twig(pain)
+  throb = pain.replace("stab", "throb")
+  for tooth in teeth_on(twig) {
+    work_in(tooth[..1])
+    if not send("ann", "tap {tooth}").contains("flinches") { continue }
+    if pain != throb and treat(tooth, twig, "fill") { return true }
+    for _ in 0..2 {
+      if pains().has(throb) and treat(tooth, twig, "file") { return true }
+    }
+
+    if not pains().has(pain) { break }
+  }
+
+  false
+}
+
+test "a team that traces each pain cures ever harder manticores" with scenarios {
+  set_time_limit(120s)
+  with_server(() => {
+    join(["ann", "bob"])
+    expect send("ann", "chart") == "No manticore has left a chart yet.\n"
+    for cures in 1..=4 {
+      _ = send("bob", "next")
+      while not relieve(pains().first() else panic("nothing hurts, but it isn't cured")) {}
+      farewell = await_text("bob", "when you're ready")
+      expect farewell.contains(": cured ---") and farewell.contains("\n{cures} manticore")
+      expect not farewell.contains("still hurts") and not farewell.contains("still inside")
+      expect farewell.contains(send("bob", "chart"))
+    }
+  })
+}

@@ -1,8 +1,9 @@
 import ./samples { at, felt, sample_mouth, trouble }
-import ./tooth { Row }
+import ./tooth { Row, row_of }
 import ./mouth
 import ./nerve
 import ./temper
+import ./chart
 
 // Ann and Bob are outside the sample mouth, which gulps at 40 seconds, warns at 52 and shuts at 64.
 fn sample_surgery() -> Surgery {
@@ -152,4 +153,81 @@ test "a manticore that's fed up still gives the whole warning" {
   for _ in 0..20 { _ = surgery.act("ann", :attend(:tap(at("a2")))) }
   expect wait(edit surgery, 12) == [:fed_up, :closing(true)]
   expect surgery.tick() is [:shut, :caught("ann"), :departed(_)] and surgery.cures == 0
+}
+
+// A player's turn at random. They climb to a tooth's row before they treat it, so that most
+// treatments get under way.
+type Player = ann | bob | cat
+type Pause = Int where 0 <= it <= 15
+data Turn { player: Player, action: Action, pause: Pause }
+
+// Follows a game from its events and its mouth, as a spectator would.
+data Spectator {
+  seconds_since_warning: Int? = none,
+  troubles: Set<Trouble> = Set(),
+  guesses: Set<Trouble> = Set(),
+}
+
+fn Spectator.watch(edit self, surgery: Surgery, events: [Event]) {
+  if (surgery.visit else surgery.last_visit) is some(visit) {
+    @troubles.extend(visit.mouth.troubles())
+  }
+
+  for event in events {
+    match event {
+      :arrived(_) => self = Spectator { troubles: Set.of(in_chair(surgery).mouth.troubles()) }
+      :closing(_) => @seconds_since_warning = 0
+      :shut => expect @seconds_since_warning.take() == 12
+      :guessed(_, suspect) | :finished(_, :treating(suspect, _)) => @guesses.add(suspect)
+      :departed(_) => @check_chart(surgery.last_visit else panic("it left no chart"))
+      else => {}
+    }
+  }
+}
+
+fn Spectator.check_chart(self, visit: Visit) {
+  findings = visit.chart.findings()
+  expect findings.size == @troubles.union(@guesses).size
+  for verdict in chart.Verdict.all {
+    listed = findings.filter(finding => finding.verdict == verdict).map(finding => finding.trouble)
+    expect Set.of(listed) == match verdict {
+      :found => @troubles.intersection(@guesses)
+      :missed => @troubles.difference(@guesses)
+      :imagined => @guesses.difference(@troubles)
+    }
+  }
+}
+
+fn Spectator.wait(edit self, edit surgery: Surgery, seconds: Int) {
+  for _ in 0..seconds {
+    @seconds_since_warning = @seconds_since_warning.map(so_far => so_far + 1)
+    events = surgery.tick()
+    @watch(surgery, events)
+  }
+}
+
+fn Spectator.play(edit self, edit surgery: Surgery, turn: Turn) {
+  events = surgery.act(turn.player.name, turn.action) catch _ { [] }
+  @watch(surgery, events)
+  @wait(edit surgery, turn.pause)
+}
+
+test "however a team plays, each warning is whole and each chart is true" (
+  seed: u64,
+  turns: List<Turn>,
+) {
+  var surgery = Surgery(seed), spectator = Spectator {}
+  for player in Player.all { _ = surgery.join(player.name) }
+  spectator.play(edit surgery, Turn { player: :ann, action: :call_next, pause: 0 })
+  for turn in turns {
+    if turn.action is :treat(suspect) {
+      spectator.play(edit surgery, Turn { ..turn, action: :climb(row_of(suspect.tooth)), pause: 6 })
+    }
+
+    spectator.play(edit surgery, turn)
+  }
+
+  // Left alone, any manticore runs out of patience.
+  spectator.wait(edit surgery, 520)
+  expect surgery.visit is none
 }
