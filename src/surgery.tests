@@ -116,10 +116,11 @@ test "only the comfort that it wants, given from outside, restores patience" {
   var surgery = sample_surgery()
   send_in(edit surgery, "ann", :a)
   [:whim(wanted)] = wait(edit surgery, 33) else panic("no whim")
-  expect patience(surgery) == 93
+  _ = surgery.act("ann", :attend(:numb(:red)))
+  expect patience(surgery) == 91
   expect surgery.act("ann", :attend(:soothe(comfort))) fails :not_outside
   _ = surgery.act("bob", :attend(:soothe(comfort)))
-  expect patience(surgery) == if comfort == wanted { 99 } else { 91 }
+  expect patience(surgery) == if comfort == wanted { 99 } else { 89 }
   expect surgery.act("bob", :attend(:soothe(wanted))) fails :no_whim
 }
 

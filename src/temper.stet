@@ -2,7 +2,7 @@
 import random { Rng }
 
 const max_patience = 100
-const patience_per_comfort = 6
+const patience_per_comfort = 8
 const seconds_per_sigh = 5
 const seconds_per_whim = 25
 
