@@ -3,15 +3,18 @@
 import exec
 import net
 import settings
+import tasks
 
 const team_size = 100
 
 // Reads until `wanted` has arrived this many times.
-fn await_text(player: net.Conn, wanted: Str, times: Int = 1) {
+fn await_text(player: net.Conn, wanted: Str, times: Int = 1) -> Text {
   var heard = ""
   while heard.count(wanted) < times {
     heard.add((player.next() else panic("never heard {wanted}")).utf8_lossy())
   }
+
+  heard
 }
 
 fn name_for(number: Int) -> Text {
@@ -31,17 +34,31 @@ fn main() {
   for number in 0..team_size {
     player = net.connect("127.0.0.1", port)
     player.add("{name_for(number)}\n".bytes)
-    await_text(player, "joins the team")
+    _ = await_text(player, "joins the team")
     team.push(player)
   }
 
   latecomer = net.connect("127.0.0.1", port)
   latecomer.add("late\n".bytes)
-  await_text(latecomer, "The surgery is full.")
+  _ = await_text(latecomer, "The surgery is full.")
 
   speech = "a".repeat(1020)
   for player in team { player.add("say {speech}\n".bytes) }
-  for player in team { await_text(player, speech, team_size) }
+  for player in team { _ = await_text(player, speech, team_size) }
+
+  // On the real clock, the whole team can dawdle in the back row and still get out.
+  team[0].add("next\n".bytes)
+  for player in team { _ = await_text(player, "opens wide") }
+  for player in team { player.add("climb c\nlook\nnerves\nhelp\n".bytes) }
+  for player in team { _ = await_text(player, "is in row c", team_size) }
+  team[0].add("dismiss\n".bytes)
+  for player in team { _ = await_text(player, "The jaws close in 12 seconds.") }
+  _ = tasks.sleep(4s)
+  for player in team { player.add("out\n".bytes) }
+  for player in team {
+    heard = await_text(player, "The chart of")
+    if heard.count("is outside, dripping") != team_size { panic("someone didn't get out") }
+  }
 
   if exec.stop(server, :term, 10s) is not :exited(0) { panic("the server didn't stop cleanly") }
 }
