@@ -1,6 +1,6 @@
 // The state that all connections share. Each player has an outbox, which only their own connection
 // empties, so a slow player never delays the others.
-import shared_state { SharedState, Table, Tx, Visitor }
+import shared_state { Queue, SharedState, Table, Tx, Visitor }
 import tasks
 import ./command { Command }
 import ./event { Event, Refusal }
@@ -12,12 +12,16 @@ const help: Str = embed "help.txt"
 const max_players = 100
 const output_added = tasks.Notify.new()
 
-// A player who falls further behind than this is disconnected. It has to hold the longest line from
-// every player, since they may all speak before a connection gets its turn to send.
-const max_outbox_size = 256 << 10
+// A player who falls further behind than this is disconnected. It has to hold a whole burst of the
+// longest lines from every player, since they may all speak before a connection gets to send.
+const max_outbox_size = 1 << 20
 
 // What a player has yet to be sent. If `is_last` is set, their connection ends after that.
-pub data Outbox { text: Text = "", is_last: Bool = false }
+data Outbox { messages: Queue<Text> = Queue(), size: Int = 0, is_last: Bool = false }
+
+fn Outbox.visit_tables(edit self, edit visitor: Visitor) { @messages.visit(edit visitor) }
+
+pub data Output { text: Text, is_last: Bool }
 
 pub type JoinRefusal = name_taken | full
 
@@ -25,7 +29,9 @@ pub shared port Shared = SharedState<Hub>
 
 pub type Hub { surgery: Surgery, outboxes: Table<Text, Outbox> = Table() }
 
-fn Hub.visit_tables(edit self, edit visitor: Visitor) { @outboxes.visit(edit visitor) }
+fn Hub.visit_tables(edit self, edit visitor: Visitor) {
+  @outboxes.visit_with_rows(edit visitor, Outbox.visit_tables)
+}
 
 pub fn new(seed: u64) -> SharedState<Hub> {
   shared_state.new(Hub { surgery: Surgery(seed) }, Hub.visit_tables)
@@ -76,8 +82,9 @@ fn Hub.obey(edit self, edit tx: Tx, name: Str, order: Command) {
 fn Hub.tell(edit self, edit tx: Tx, name: Str, message: Str) {
   edit outbox = @outboxes.at_to_edit(name)
   if outbox.is_last { return }
-  outbox.is_last = outbox.text.size + message.size > max_outbox_size
-  outbox.text.add(if outbox.is_last { "You fell too far behind.\n" } else { "{message}\n" })
+  outbox.size += message.size
+  outbox.is_last = outbox.size > max_outbox_size
+  outbox.messages.push_back(if outbox.is_last { "You fell too far behind." } else { message })
   tx.wake_all(output_for(name))
 }
 
@@ -92,8 +99,12 @@ fn Hub.announce(edit self, edit tx: Tx, events: [Event]) {
 // Woken whenever this player's outbox grows.
 pub fn output_for(name: Str) -> tasks.Notify { output_added.derive_from_text(name) }
 
-pub fn Hub.has_output(self, name: Str) -> Bool { @outboxes.at(name).text != "" }
+pub fn Hub.has_output(self, name: Str) -> Bool { not @outboxes.at(name).messages.is_empty() }
 
-pub fn Hub.take_outbox(edit self, name: Str) -> Outbox {
-  replace(edit @outboxes.at_to_edit(name), Outbox {})
+pub fn Hub.take_output(edit self, name: Str) -> Output {
+  edit outbox = @outboxes.at_to_edit(name)
+  var text = ""
+  while outbox.messages.pop_front() is some(message) { text.add("{message}\n") }
+  outbox.size = 0
+  Output { text, is_last: outbox.is_last }
 }

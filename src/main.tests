@@ -34,6 +34,7 @@ test "players hear each other, and a mistake costs only some advice" with scenar
     join(["ann", "bob"])
     expect send("ann", "floss") == "That isn't a command. Try `help`.\n"
     expect send("ann", "") == ""
+    expect send("ann", "say {"a".repeat(397)}") == "That line is too long.\n"
     expect send("ann", "help").contains("say WORDS")
     expect send("ann", "say Open wide\r") == "ann says: Open wide\n"
     expect receive("bob") == "ann says: Open wide\n"
@@ -76,12 +77,12 @@ test "a flood of lines is slowed down, and none is lost" with scenarios {
 test "a player who stops reading is dropped, and holds nobody up" with scenarios {
   with_server(() => {
     join(["ann", "bob"])
-    speech = "a".repeat(1000)
+    speech = "a".repeat(396)
     var heard = ""
-    for _ in 0..400 { heard.add(send("ann", "say {speech}")) }
+    for _ in 0..3000 { heard.add(send("ann", "say {speech}")) }
     wait(2m)
     heard.add(receive("ann"))
-    expect heard.count(speech) == 400
+    expect heard.count(speech) == 3000
     expect heard.contains("bob has gone home.")
   })
 }

@@ -7,7 +7,7 @@ import server/listener
 import ./command { max_name_size }
 import ./hub { Shared }
 
-const max_line_size = 1024
+const max_line_size = 400
 const full_notice = "The surgery is full. Try again later.\n"
 
 // Faster than anyone types, but too slow to bury a warning or overflow the others' outboxes.
@@ -16,7 +16,7 @@ const pace = BucketLimit { n: 5, per: 1s, burst: 20 }
 pub const options: listener.Options = listener.Options {
   shutdown_timeout: 4s,
   files_per_connection: 0,
-  memory_per_connection: 512 << 10,
+  memory_per_connection: 2 << 20,
 }
 
 // However the connection ends, its Player is dropped, which takes them off the team.
@@ -32,22 +32,30 @@ pub fn handle_connection(edit connection: listener.Connection) {
   connection.idle_timeout = forever  // A player may only listen. TCP keepalive drops a dead one.
   var allowance = Bucket.full(pace, Clock.monotonic())
   loop {
-    outbox = shared_state.change(Shared, (state, _) => state.take_outbox(player.name))
-    connection.send(outbox.text)
-    if outbox.is_last { return }
+    output = shared_state.change(Shared, (state, _) => state.take_output(player.name))
+    connection.send(output.text)
+    if output.is_last { return }
 
     connection.mark_idle()
-    line = connection.read_line_or(
-      max_line_size,
-      hub.output_for(player.name),
-      () => shared_state.read(Shared, state => state.has_output(player.name)),
-    ) else continue
-
+    line = next_line(edit connection, player.name) else continue
     shared_state.change(Shared, (state, tx) => state.handle_line(edit tx, player.name, line))
     while allowance.try_take(pace, Clock.monotonic()) is :wait(delay) {
       connection.flush()
       if tasks.sleep(delay) is not :woke { return }
     }
+  }
+}
+
+// Returns none if there's something to send to the player first.
+fn next_line(edit connection: listener.Connection, name: Str) -> List<u8>? {
+  connection.read_line_or(
+    max_line_size,
+    hub.output_for(name),
+    () => shared_state.read(Shared, state => state.has_output(name)),
+  ) catch :too_long {
+    connection.skip_line()
+    connection.send("That line is too long.\n")
+    none
   }
 }
 

@@ -6,12 +6,14 @@ import settings
 import tasks
 
 const team_size = 100
+const burst = 20
 
 // Reads until `wanted` has arrived this many times.
 fn await_text(player: net.Conn, wanted: Str, times: Int = 1) -> Text {
   var heard = ""
   while heard.count(wanted) < times {
-    heard.add((player.next() else panic("never heard {wanted}")).utf8_lossy())
+    more = tasks.limit_waits(60s, () => player.next()) else panic("never heard {wanted}")
+    heard.add(more.utf8_lossy())
   }
 
   heard
@@ -42,9 +44,12 @@ fn main() {
   latecomer.add("late\n".bytes)
   _ = await_text(latecomer, "The surgery is full.")
 
-  speech = "a".repeat(1020)
-  for player in team { player.add("say {speech}\n".bytes) }
-  for player in team { _ = await_text(player, speech, team_size) }
+  speech = "a".repeat(396)
+  for player in team { player.add("say {speech}\n".repeat(burst).bytes) }
+
+  // They have to read together, since the server takes no more lines from a player who isn't
+  // reading.
+  _ = tasks.map(team, player => await_text(player, speech, team_size * burst).size)
 
   // On the real clock, the whole team can dawdle in the back row and still get out.
   team[0].add("next\n".bytes)
