@@ -127,6 +127,7 @@ pub fn Surgery.tick(edit self) -> List<Event> {
   edit visit = @visit else return []
   var events = List<Event>()
   for edit dentist in @team {
+    if visit.is_leaving and dentist.job is :treating(_, _) { dentist.job = none }
     job = dentist.tick() else continue
     events.push(:finished(dentist.name, job))
     if job is :treating(suspect, _) { events += visit.finish_treatment(suspect) }

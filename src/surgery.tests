@@ -109,6 +109,18 @@ test "a manticore is cured by treatment, and not by numbing" {
   expect surgery.visit is none and surgery.cures == 1
 }
 
+test "a colleague's unfinished filling can't spoil a cure" {
+  var surgery = sample_surgery()
+  send_in(edit surgery, "ann", :a)
+  send_in(edit surgery, "bob", :c)
+  _ = treat(edit surgery, "ann", trouble("a2", :cavity))
+  for name in ["a7", "a7", "a2"] { _ = treat(edit surgery, "ann", trouble(name, :pressure)) }
+  _ = surgery.act("ann", :treat(trouble("a1", :cavity)))
+  expect treat(edit surgery, "bob", trouble("c4", :pressure)).has(:cured)
+  _ = wait(edit surgery, 12)
+  expect surgery.cures == 1
+}
+
 fn patience(surgery: Surgery) -> Int { in_chair(surgery).temper.patience }
 
 test "only the comfort that it wants, given from outside, restores patience" {
