@@ -14,9 +14,8 @@ pub fn narrate(event: Event, surgery: Surgery, listener: Dentist) -> Text? {
 
   is_sign = event is :gulping | :whim(_)
   if is_sign and not listener.is_outside() { return none }
-  ([describe(event) + patience_after(event, surgery)] + follow_up(event, surgery, listener)).join(
-    "\n"
-  )
+  headline = describe(event) + patience_after(event, surgery)
+  ([headline] + follow_up(event, surgery, listener)).join("\n")
 }
 
 fn describe(event: Event) -> Text {

@@ -42,11 +42,16 @@ spec fn is_fair(before: Jaws?, after: Jaws?) -> Bool {
 pub fn Surgery.new(seed: u64) -> Surgery { Surgery { rng: random.new(seed) } }
 
 pub fn Surgery.join(edit self, name: Str) -> List<Event> {
+  claim @team == old @team + [Dentist { name }] and @jaws() == (old self).jaws()
+
   @team.push(Dentist { name })
   [:joined(name)]
 }
 
 pub fn Surgery.leave(edit self, name: Str) -> List<Event> {
+  claim @jaws() == (old self).jaws()
+  claim every was in old @team { was.name == name or @team.has(was) }
+
   @team.retain(dentist => dentist.name != name)
   [:left(name)]
 }
