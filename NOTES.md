@@ -17,3 +17,25 @@
 5. Whatever we've done to a mouth, its troubles can still be treated.
 6. The chart tells the truth: it has every trouble and every guess, and calls a guess right only if
    the trouble was real.
+
+## Other rules
+- Anyone may take either side, call the next manticore or dismiss this one.
+- A name is 1 to 16 letters, shown in lower case, and has to be given within a minute.
+- A team has at most 100 players. Someone who disconnects is gone at once, even from inside.
+- A line is at most 400 bytes. A longer one is refused, or at the name prompt, ends the connection.
+- After a burst of 20 lines, a player's lines are taken at 5 a second. A player who stops reading is
+  dropped.
+- The beast holds still for 40 to 70 seconds. Its throat then bobs for 12, it warns for 12, and its
+  jaws stay shut for 3. From the warning until they open, the only new climb allowed is `out`.
+- Any nerve can be numbed from any row. A tooth can only be tapped or treated from its own row.
+- Filling takes 8 seconds and filing 4. A dropped job changes nothing, and all treatments are
+  dropped when the beast gets up to leave.
+- A tooth takes one dentist at a time and one filling, and can't be filed past a stump.
+- Patience starts at 100, its most, and loses 1 every 5 seconds. Numbing costs 2, a tap 3 (5 with a
+  flinch), a treatment 1 (12 if the tooth isn't numb), a swallow that no colleague called before the
+  beast's own warning 4, and closing on the team 15. At 0, the beast leaves.
+- A whim can come every 25 seconds. The right comfort restores 8, a wrong one costs 2, and either
+  ends the whim.
+- Guesses are in ink, and a finished treatment counts as one. A guess is right if the tooth had that
+  trouble at any time in the visit.
+- Each of the first three cures makes later mouths worse.
