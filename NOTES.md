@@ -37,5 +37,5 @@
 - A whim can come every 25 seconds. The right comfort restores 8, a wrong one costs 2, and either
   ends the whim.
 - Guesses are in ink, and a finished treatment counts as one. A guess is right if the tooth had that
-  trouble at any time in the visit.
+  trouble at any time in the visit. Treatments that end in the same second take effect together.
 - Each of the first three cures makes later mouths worse.

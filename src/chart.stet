@@ -12,7 +12,7 @@ pub fn Chart.new(mouth: Mouth) -> Chart {
   Chart { on_arrival: mouth.troubles(), troubles: mouth.troubles() }
 }
 
-// Call this whenever a tooth has changed.
+// Records what is wrong with the mouth now.
 pub fn Chart.observe(edit self, mouth: Mouth) {
   claim every trouble: Trouble {
     @troubles.has(trouble)

@@ -1,5 +1,5 @@
 import ./samples { at, felt, sample_mouth, trouble }
-import ./tooth { Row, row_of }
+import ./tooth { Row, Tooth, row_of, tooth_count }
 import ./mouth
 import ./nerve
 import ./temper
@@ -119,6 +119,42 @@ test "a colleague's unfinished filling can't spoil a cure" {
   expect treat(edit surgery, "bob", trouble("c4", :pressure)).has(:cured)
   _ = wait(edit surgery, 12)
   expect surgery.cures == 1
+}
+
+// Ann and Bob start to file these teeth at the same moment, and both finish.
+fn file_together(edit surgery: Surgery, anns: Tooth, bobs: Tooth) {
+  send_in(edit surgery, "ann", row_of(anns))
+  send_in(edit surgery, "bob", row_of(bobs))
+  _ = surgery.act("ann", :treat(Trouble { tooth: anns, ailment: :pressure }))
+  _ = treat(edit surgery, "bob", Trouble { tooth: bobs, ailment: :pressure })
+}
+
+fn first_visit(seed: u64) -> Surgery {
+  var surgery = Surgery(seed)
+  for name in ["ann", "bob"] { _ = surgery.join(name) }
+  _ = surgery.act("ann", :call_next)
+  surgery
+}
+
+test "filings that end in the same second leave no trouble from between them on the chart" {
+  var surgery = first_visit(7)
+  file_together(edit surgery, at("b7"), at("b1"))
+  expect in_chair(surgery).chart
+    .findings()
+    .has(chart.Finding { trouble: trouble("b1", :pressure), verdict: :imagined })
+}
+
+test "whichever two teeth are filed together, the chart has what was wrong before and after" {
+  for anns in 0..tooth_count {
+    for bobs in 0..tooth_count {
+      if anns == bobs { continue }
+      var surgery = first_visit(7)
+      at_first = in_chair(surgery).mouth.troubles()
+      file_together(edit surgery, anns, bobs)
+      visit = in_chair(surgery)
+      expect Set.of(visit.chart.troubles) == Set.of(at_first + visit.mouth.troubles())
+    }
+  }
 }
 
 fn patience(surgery: Surgery) -> Int { in_chair(surgery).temper.patience }

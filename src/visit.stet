@@ -113,7 +113,6 @@ pub fn Visit.begin_treatment(self, edit dentist: Dentist, suspect: Trouble) -> L
 pub fn Visit.finish_treatment(edit self, suspect: Trouble) -> List<Event> {
   @mouth.treat(suspect)
   @chart.guess(suspect)
-  @chart.observe(@mouth)
   is_painless = @mouth.is_numb(suspect.tooth)
   @temper.annoy(if is_painless { :painless_treatment } else { :painful_treatment })
   if is_painless { [] } else { [:howled] }
@@ -130,12 +129,15 @@ fn Visit.tick_mood(edit self, edit rng: Rng) -> List<Event> {
   if whim is some(comfort) { [:whim(comfort)] } else { [] }
 }
 
-// Lets a second pass.
+// Lets a second pass, once the treatments that end in it are finished.
 pub fn Visit.tick(edit self, edit rng: Rng) -> List<Event> {
   claim @jaws.follows_fairly(old @jaws)
   claim if @jaws.phase == :closing and old @jaws.phase != :closing {
     result.has(:closing(@is_leaving))
   }
+
+  // Treatments that end in the same second count as one change, since nothing is felt between them.
+  @chart.observe(@mouth)
 
   var events = @tick_mood(edit rng)
   match @jaws.tick(@is_leaving, random_calm(edit rng)) {
