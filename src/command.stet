@@ -1,5 +1,6 @@
 // Reads the lines that players type.
 import ./event { Action }
+import ./lines { max_line_size }
 import ./mouth { Ailment, Trouble }
 import ./nerve { Nerve }
 import ./temper { Comfort }
@@ -20,6 +21,7 @@ pub fn parse_name(line: [u8]) -> Text? {
 }
 
 pub fn parse(line: [u8]) -> Command {
+  if line.size > max_line_size { fail BadCommand { advice: "That line is too long." } }
   text = line.trim().utf8_lossy()
   if text.chars.any(char => char.is_unsafe_to_print()) {
     fail BadCommand { advice: "Plain text only, please." }

@@ -4,6 +4,7 @@ import shared_state { Queue, SharedState, Table, Tx, Visitor }
 import tasks
 import ./command { Command }
 import ./event { Event, Refusal }
+import ./lines { max_line_size }
 import ./narration { narrate }
 import ./surgery { Surgery }
 import ./views
@@ -53,7 +54,7 @@ pub fn Hub.tick(edit self, edit tx: Tx) { @announce(edit tx, @surgery.tick()) }
 
 // Does what a player typed, or tells them why not.
 pub fn Hub.handle_line(edit self, edit tx: Tx, name: Str, line: [u8]) {
-  if line.trim().is_empty() { return }
+  if line.size <= max_line_size and line.trim().is_empty() { return }
   order = command.parse(line) catch bad { return @tell(edit tx, name, bad.advice) }
   @obey(edit tx, name, order) catch refusal { @tell(edit tx, name, refusal.advice) }
 }

@@ -150,6 +150,27 @@ test "a server that stalls doesn't take the time out of a warning" with scenario
   })
 }
 
+// Ann ends up in the back row, with Bob outside.
+fn send_ann_to_the_back() {
+  join(["ann", "bob"])
+  _ = send("ann", "next")
+  climb("ann", "c")
+}
+
+test "an unfinished line, however long, doesn't delay the warning" with scenarios {
+  size = each(3, 400, 504, 100_000)
+  with_server(() => {
+    send_ann_to_the_back()
+    _ = write_bytes("ann", "x".repeat(size), 200ms)
+    _ = send("bob", "dismiss")
+    wait(1s)
+    expect receive("ann").ends_with("The jaws close in 12 seconds. Everyone `out`!\n")
+    advice = if size > 400 { "That line is too long." } else { "That isn't a command. Try `help`." }
+    expect send("ann", "\nout") == "{advice}\nann starts to climb out.\n"
+    expect not await_text("ann", "SNAP").contains("still inside")
+  })
+}
+
 test "a lone player is shown how to check their numbing" with scenarios {
   with_server(() => {
     join(["ann"])

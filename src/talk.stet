@@ -6,8 +6,8 @@ import tasks
 import server/listener
 import ./command { max_name_size }
 import ./hub { Shared }
+import ./lines { LineSplitter, max_line_size }
 
-const max_line_size = 400
 const full_notice = "The surgery is full. Try again later.\n"
 
 // Faster than anyone types, but too slow to bury a warning or overflow the others' outboxes.
@@ -30,33 +30,39 @@ pub fn handle_connection(edit connection: listener.Connection) {
   connection.send("THE MANTICORE'S DENTIST\nWhat's your name?\n")
   player = admit(edit connection) else return connection.send(full_notice)
   connection.idle_timeout = forever  // A player may only listen. TCP keepalive drops a dead one.
-  var allowance = Bucket.full(pace, Clock.monotonic())
+  var splitter = LineSplitter(), allowance = Bucket.full(pace, Clock.monotonic())
   loop {
     output = shared_state.change(Shared, (state, _) => state.take_output(player.name))
     connection.send(output.text)
+    connection.flush()
     if output.is_last { return }
 
     connection.mark_idle()
-    line = next_line(edit connection, player.name) else continue
+    line = next_line(edit connection, edit splitter, player.name) else continue
     shared_state.change(Shared, (state, tx) => state.handle_line(edit tx, player.name, line))
     while allowance.try_take(pace, Clock.monotonic()) is :wait(delay) {
-      connection.flush()
       if tasks.sleep(delay) is not :woke { return }
     }
   }
 }
 
-// Returns none if there's something to send to the player first.
-fn next_line(edit connection: listener.Connection, name: Str) -> List<u8>? {
-  connection.read_line_or(
-    max_line_size,
+// Waits for input or news, and returns the next line if all of it has arrived.
+fn next_line(
+  edit connection: listener.Connection,
+  edit splitter: LineSplitter,
+  name: Str,
+) -> List<u8>? {
+  _ = connection.wait_for_input_or(
     hub.output_for(name),
+    forever,
     () => shared_state.read(Shared, state => state.has_output(name)),
-  ) catch :too_long {
-    connection.skip_line()
-    connection.send("That line is too long.\n")
-    none
+  )
+  while connection.buffered().first() is some(byte) {
+    connection.skip(1)
+    if splitter.push(byte) is some(line) { return line }
   }
+
+  none
 }
 
 // Reads names until one will do. Returns none if the team is full.
