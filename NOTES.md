@@ -6,6 +6,8 @@
 - **What if the colleague outside gives no warning, or there is none?** The beast always rumbles a
   warning of its own. A colleague's comes earlier, and spares its patience.
 - **What if someone ignores the warning?** The jaws close anyway, and the beast spits them out.
+- **May a flood of lines be lost?** Only beyond 1,000 that are waiting their turn, and the player is
+  told. The server has to keep reading, or an `out` behind the flood would come too late.
 - **How many teams share a server?** One. Everyone who connects works on the same manticore, and
   nothing is saved when the server stops.
 
@@ -25,6 +27,8 @@
 - A line is at most 400 bytes. A longer one is refused, or at the name prompt, ends the connection.
 - After a burst of 20 lines, a player's lines are taken at 5 a second. A player who stops reading is
   dropped.
+- `out` overtakes a player's waiting lines if they've tried to climb in since their last `out`. It
+  cancels any `climb` that it overtakes, and the other lines keep their order.
 - The beast holds still for 40 to 70 seconds. Its throat then bobs for 12, it warns for 12, and its
   jaws stay shut for 3. From the warning until they open, the only new climb allowed is `out`.
 - Any nerve can be numbed from any row. A tooth can only be tapped or treated from its own row.

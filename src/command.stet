@@ -8,10 +8,18 @@ import ./tooth { Row, Tooth, tooth_named }
 
 pub const max_name_size = 16
 
-pub type Command = act(Action) | say(Text) | look | nerves | chart | help | quit
+pub type Command =
+  | act(Action)
+  | say(Text)
+  | look
+  | nerves
+  | chart
+  | help
+  | quit
+  | mistake(advice: Text)
 
 // A line that isn't a command, with advice for whoever typed it.
-pub data BadCommand { advice: Text }
+data BadCommand { advice: Text }
 
 // Names are only letters, so that none can pass for a message from the game.
 pub fn parse_name(line: [u8]) -> Text? {
@@ -20,8 +28,14 @@ pub fn parse_name(line: [u8]) -> Text? {
   if is_plain { name } else { none }
 }
 
-pub fn parse(line: [u8]) -> Command {
-  if line.size > max_line_size { fail BadCommand { advice: "That line is too long." } }
+// Returns none for a blank line.
+pub fn interpret(line: [u8]) -> Command? {
+  if line.size > max_line_size { return :mistake("That line is too long.") }
+  if line.trim().is_empty() { return none }
+  parse(line) catch bad { Command.mistake(bad.advice) }
+}
+
+fn parse(line: [u8]) -> Command {
   text = line.trim().utf8_lossy()
   if text.chars.any(char => char.is_unsafe_to_print()) {
     fail BadCommand { advice: "Plain text only, please." }

@@ -4,7 +4,6 @@ import shared_state { Queue, SharedState, Table, Tx, Visitor }
 import tasks
 import ./command { Command }
 import ./event { Event, Refusal }
-import ./lines { max_line_size }
 import ./narration { narrate }
 import ./surgery { Surgery }
 import ./views
@@ -53,9 +52,8 @@ pub fn Hub.leave(edit self, edit tx: Tx, name: Str) {
 pub fn Hub.tick(edit self, edit tx: Tx) { @announce(edit tx, @surgery.tick()) }
 
 // Does what a player typed, or tells them why not.
-pub fn Hub.handle_line(edit self, edit tx: Tx, name: Str, line: [u8]) {
-  if line.size <= max_line_size and line.trim().is_empty() { return }
-  order = command.parse(line) catch bad { return @tell(edit tx, name, bad.advice) }
+pub fn Hub.handle(edit self, edit tx: Tx, name: Str, order: Command) {
+  if @outboxes.at(name).is_last { return }  // They've quit, or are being dropped.
   @obey(edit tx, name, order) catch refusal { @tell(edit tx, name, refusal.advice) }
 }
 
@@ -73,6 +71,7 @@ fn Hub.obey(edit self, edit tx: Tx, name: Str, order: Command) {
       @tell(edit tx, name, views.final_chart(departed))
     }
     :help => @tell(edit tx, name, help.trim_end())
+    :mistake(advice) => @tell(edit tx, name, advice)
     :quit => {
       @tell(edit tx, name, "Goodbye.")
       @outboxes.at_to_edit(name).is_last = true

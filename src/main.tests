@@ -53,6 +53,14 @@ test "a name is free again once its player has quit or dropped" with scenarios {
   })
 }
 
+test "nothing that follows `quit` is obeyed" with scenarios {
+  with_server(() => {
+    join(["ann", "bob"])
+    expect send("ann", "quit\nsay boo") == "Goodbye.\n"
+    expect receive("bob") == "ann has gone home.\n"
+  })
+}
+
 test "of those who ask for one name at once, one gets it" with scenarios {
   with_server(() => {
     replies = simulate(only: [], () => tasks.map_index(3, i => {
@@ -168,6 +176,54 @@ test "an unfinished line, however long, doesn't delay the warning" with scenario
     advice = if size > 400 { "That line is too long." } else { "That isn't a command. Try `help`." }
     expect send("ann", "\nout") == "{advice}\nann starts to climb out.\n"
     expect not await_text("ann", "SNAP").contains("still inside")
+  })
+}
+
+test "no amount of pasted talk holds up `out`" with scenarios {
+  pasted = each(60, 3000)
+  with_server(() => {
+    send_ann_to_the_back()
+    _ = send("bob", "dismiss")
+    _ = await_text("ann", "!!")
+    wait(5s)
+    reply = send("ann", "say x\n".repeat(pasted) + "out")
+    expect reply.contains("ann starts to climb out.")
+    expect reply.count("Slow down.") == if pasted == 60 { 0 } else { 1 }
+    heard = await_text("ann", "SNAP")
+    expect heard.contains("ann is outside") and not heard.contains("still inside")
+  })
+}
+
+test "a player whose lines are waiting hears the warning, and can answer it" with scenarios {
+  with_server(() => {
+    send_ann_to_the_back()
+    _ = send("ann", "say x\n".repeat(500))
+    _ = send("bob", "dismiss")
+    wait(1s)
+    expect receive("ann").contains("!!")
+    expect send("ann", "CLIMB  Out\r").contains("ann starts to climb out.")
+    expect not await_text("ann", "SNAP").contains("still inside")
+  })
+}
+
+test "a player who drops while their lines are waiting soon leaves the team" with scenarios {
+  with_server(() => {
+    join(["ann", "bob"])
+    _ = send("ann", "say x\n".repeat(500))
+    close("ann")
+    wait(1s)
+    expect receive("bob").ends_with("ann has gone home.\n")
+  })
+}
+
+test "a shutdown doesn't wait for a player's lines" with scenarios {
+  with_server(() => {
+    join(["ann"])
+    _ = send("ann", "say x\n".repeat(500))
+    since = checkpoint()
+    send_sigterm()
+    expect since.exit_codes() == [0]
+    expect receive("ann").ends_with("The surgery is closing. Goodbye.\n")
   })
 }
 

@@ -1,17 +1,18 @@
 // Handles one connection: it asks for a name, and then reads commands and sends the player's news.
 import net
-import rate_limit { Bucket, BucketLimit }
 import shared_state
 import tasks
 import server/listener
 import ./command { max_name_size }
 import ./hub { Shared }
+import ./inbox { Inbox }
 import ./lines { LineSplitter, max_line_size }
 
 const full_notice = "The surgery is full. Try again later.\n"
+const overflow_notice = "Slow down. Your lines are being dropped.\n"
 
-// Faster than anyone types, but too slow to bury a warning or overflow the others' outboxes.
-const pace = BucketLimit { n: 5, per: 1s, burst: 20 }
+// Other tasks can run between reads, so small ones keep a flood from stalling the team.
+const bytes_per_turn = 1024
 
 pub const options: listener.Options = listener.Options {
   shutdown_timeout: 4s,
@@ -30,40 +31,64 @@ pub fn handle_connection(edit connection: listener.Connection) {
   connection.send("THE MANTICORE'S DENTIST\nWhat's your name?\n")
   player = admit(edit connection) else return connection.send(full_notice)
   connection.idle_timeout = forever  // A player may only listen. TCP keepalive drops a dead one.
-  var splitter = LineSplitter(), allowance = Bucket.full(pace, Clock.monotonic())
+  var input = Input { splitter: LineSplitter(), inbox: Inbox(Clock.monotonic()) }
   loop {
     output = shared_state.change(Shared, (state, _) => state.take_output(player.name))
     connection.send(output.text)
     connection.flush()
-    if output.is_last { return }
+    if output.is_last or (input.has_ended and input.inbox.is_empty()) { return }
 
     connection.mark_idle()
-    line = next_line(edit connection, edit splitter, player.name) else continue
-    shared_state.change(Shared, (state, tx) => state.handle_line(edit tx, player.name, line))
-    while allowance.try_take(pace, Clock.monotonic()) is :wait(delay) {
-      if tasks.sleep(delay) is not :woke { return }
+    if listener.is_draining() { fail listener.EndReason.draining }
+    input.wait(edit connection, player.name)
+    for order in input.inbox.take_due(Clock.monotonic()) {
+      shared_state.change(Shared, (state, tx) => state.handle(edit tx, player.name, order))
     }
   }
 }
 
-// Waits for input or news, and returns the next line if all of it has arrived.
-fn next_line(
-  edit connection: listener.Connection,
-  edit splitter: LineSplitter,
-  name: Str,
-) -> List<u8>? {
-  _ = connection.wait_for_input_or(
-    hub.output_for(name),
-    forever,
-    () => shared_state.read(Shared, state => state.has_output(name)),
-  )
-  while connection.buffered().first() is some(byte) {
-    connection.skip(1)
-    if splitter.push(byte) is some(line) { return line }
+// What a player has sent. It's read as soon as it arrives, so that nothing hides an `out`.
+data Input {
+  splitter: LineSplitter,
+  inbox: Inbox,
+  is_overflowing: Bool = false,  // Whether the inbox has overflowed since it was last empty.
+  has_ended: Bool = false,       // A client that has finished sending may still be listening.
+}
+
+// Waits for input, news or the next command's turn, and reads whatever has arrived.
+fn Input.wait(edit self, edit connection: listener.Connection, name: Str) {
+  timeout = @inbox.time_until_next(Clock.monotonic())
+  if @has_ended {
+    _ = connection.wait_for(hub.output_for(name), timeout, () => has_news(name))
+    return
   }
 
-  none
+  _ = connection.wait_for_input_or(
+    hub.output_for(name),
+    timeout,
+    () => has_news(name),
+  ) catch :closed {
+    @has_ended = true
+  }
+
+  if connection.buffered_size() == 0 { return }
+  if @accept(connection.read_some(bytes_per_turn)) { connection.send(overflow_notice) }
 }
+
+// Returns whether these bytes made the inbox start to overflow.
+fn Input.accept(edit self, bytes: [u8]) -> Bool {
+  if @inbox.is_empty() { @is_overflowing = false }
+  was_overflowing = @is_overflowing
+  for byte in bytes {
+    line = @splitter.push(byte) else continue
+    order = command.interpret(line) else continue
+    if not @inbox.add(order) { @is_overflowing = true }
+  }
+
+  @is_overflowing and not was_overflowing
+}
+
+fn has_news(name: Str) -> Bool { shared_state.read(Shared, state => state.has_output(name)) }
 
 // Reads names until one will do. Returns none if the team is full.
 fn admit(edit connection: listener.Connection) -> Player? {

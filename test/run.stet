@@ -51,19 +51,26 @@ fn main() {
   // reading.
   _ = tasks.map(team, player => await_text(player, speech, team_size * burst).size)
 
-  // On the real clock, the whole team can dawdle in the back row and still get out.
+  // On the real clock, the whole team can dawdle in the back row and still get out, even with a
+  // long line unfinished as the warning comes, and a flood of talk ahead of each `out`.
   team[0].add("next\n".bytes)
   for player in team { _ = await_text(player, "opens wide") }
   for player in team { player.add("climb c\nlook\nnerves\nhelp\n".bytes) }
   for player in team { _ = await_text(player, "is in row c", team_size) }
+  for player in team[1..] { player.add("x".repeat(504).bytes) }
   team[0].add("dismiss\n".bytes)
   for player in team { _ = await_text(player, "The jaws close in 12 seconds.") }
   _ = tasks.sleep(4s)
-  for player in team { player.add("out\n".bytes) }
+  for player in team { player.add("{"say x\n".repeat(60)}out\n".bytes) }
   for player in team {
     heard = await_text(player, "The chart of")
     if heard.count("is outside, dripping") != team_size { panic("someone didn't get out") }
   }
+
+  // A client that has finished sending still has all of its lines obeyed.
+  team[0].add("{"say y\n".repeat(25)}say farewell\n".bytes)
+  Net.shutdown(team[0])
+  _ = await_text(team[0], "says: farewell")
 
   if exec.stop(server, :term, 10s) is not :exited(0) { panic("the server didn't stop cleanly") }
 }
