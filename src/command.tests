@@ -20,3 +20,23 @@ test "a tool needs a real tooth or nerve" {
   expect parse("wake blue2") == :act(:attend(:wake(:blue2)))
   expect parse(each("tap", "tap a9", "fill a1 a2", "numb green", "climb d")) fails BadCommand { .. }
 }
+
+test "each command means the tooth that it names" {
+  row = each(0..3)
+  column = each(1..=8)
+  name = "{"abc"[row..row + 1]}{column}"
+  tooth = row * 8 + column - 1
+  cavity = Trouble { tooth, ailment: :cavity }
+  pressure = Trouble { tooth, ailment: :pressure }
+  expect interpret("tap {name}") == :act(:attend(:tap(tooth)))
+  expect interpret("fill {name}") == :act(:treat(cavity))
+  expect interpret("file {name}") == :act(:treat(pressure))
+  expect interpret("guess {name} cavity") == :act(:attend(:guess(cavity)))
+  expect interpret("guess {name} pressure") == :act(:attend(:guess(pressure)))
+}
+
+test "each command means the nerve that it names" {
+  nerve = each(Nerve.all)
+  expect interpret("numb {nerve.name}") == :act(:attend(:numb(nerve)))
+  expect interpret("wake {nerve.name}") == :act(:attend(:wake(nerve)))
+}

@@ -18,6 +18,9 @@ pub fn row_at(depth: Depth) -> Row? { Row.all.first_where(row => depth_of(row) =
 
 pub fn Dentist.is_outside(self) -> Bool { @depth == 0 }
 
+// Whether they're inside, with their hands free.
+pub spec fn Dentist.is_ready(self) -> Bool { @depth > 0 and @job is none }
+
 pub fn Dentist.is_treating(self, tooth: Tooth) -> Bool {
   @job is :treating(suspect, _) and suspect.tooth == tooth
 }

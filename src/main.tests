@@ -1,6 +1,11 @@
 // These tests run the real main on a simulated network and clock.
+import random
 import tasks
 import server/scenarios { checkpoint, close, send_sigterm, wait, write_bytes, write_bytes_until }
+import ./mouth { Mouth }
+import ./nerve { Nerve }
+import ./patient { next_patient }
+import ./tooth { tooth_name }
 
 fn with_server(scenario: fn()) {
   scenarios.run(main, settings: ["--listen", "127.0.0.1:8090", "--seed", "1"], scenario)
@@ -237,6 +242,53 @@ test "a lone player is shown how to check their numbing" with scenarios {
     _ = send("ann", "numb blue\nout")
     _ = await_text("ann", "With red and blue numb, it shrugs: nothing hurts.")
   })
+}
+
+// Checks what Bob sees against the nerves that Ann has numbed, going only by their names.
+fn check_numbness(mouth: Mouth, numbed: [Nerve]) {
+  _ = receive("bob")
+  view = send("bob", "look")
+  var expected = List<Text>()
+  for tooth, root in mouth.roots {
+    is_numb = numbed.any(nerve => root.twig.name.starts_with(nerve.name))
+    expect view.contains("({tooth_name(tooth)})") == is_numb
+    if is_numb { continue }
+    if mouth.enamel[tooth] == :decayed { expected.push("a stab at {tooth_name(root.felt_at)}") }
+    if mouth.bite.heights[tooth] == :high { expected.push("a throb at {tooth_name(root.felt_at)}") }
+  }
+
+  expect pains().sorted() == expected.sorted()
+}
+
+// Ann numbs each of these nerves in turn, or wakes it if it's numb.
+fn toggle_nerves(nerves: [Nerve]) {
+  var rng = random.new(1), numbed = List<Nerve>()
+  mouth = next_patient(edit rng, 0).mouth
+  send_ann_to_the_back()
+  for nerve in nerves {
+    if numbed.find(nerve) is some(at) {
+      _ = numbed.remove(at)
+      _ = send("ann", "wake {nerve.name}")
+    } else {
+      numbed.push(nerve)
+      _ = send("ann", "numb {nerve.name}")
+    }
+
+    check_numbness(mouth, numbed)
+  }
+}
+
+test "numbing every nerve from the twigs up silences one branch at a time" with scenarios {
+  with_server(() => toggle_nerves(Nerve.all.sorted_by(nerve => nerve.twigs().size)))
+}
+
+// This many can be typed before the first swallow wakes them all.
+type SomeNerves = List<Nerve> where it.size <= 20
+
+test "however nerves are numbed and woken, players see just the live teeth's pains" (
+  nerves: SomeNerves,
+) with scenarios {
+  with_server(() => toggle_nerves(nerves))
 }
 
 // The rest of this file is a team that plays from nothing but the text that it's sent. Ann works

@@ -46,6 +46,8 @@ pub fn Mouth.troubles(self) -> List<Trouble> {
 }
 
 pub fn Mouth.is_numb(self, tooth: Tooth) -> Bool {
+  claim result == any nerve in @numbed { @is_on_branch(tooth, nerve) }
+
   @numbed.any(nerve => nerve.carries(@roots[tooth].twig))
 }
 
@@ -90,6 +92,12 @@ pub fn Mouth.tap(self, tapped: Tooth) -> List<Complaint> {
     any tooth: Tooth { jars(tapped, tooth) and @causes(tooth, complaint) }
   }
 
+  claim every tooth: Tooth {
+    every complaint: Complaint {
+      if jars(tapped, tooth) and @causes(tooth, complaint) { result.has(complaint) }
+    }
+  }
+
   @feel(@troubles().filter(trouble => jars(tapped, trouble.tooth)))
 }
 
@@ -98,18 +106,35 @@ spec fn Mouth.is_on_branch(self, tooth: Tooth, nerve: Nerve) -> Bool {
   @roots[tooth].twig.name.starts_with(nerve.name)
 }
 
-pub fn Mouth.numb(edit self, nerve: Nerve) {
-  // Exactly the teeth on this nerve's branches go numb, and nothing else changes.
-  claim every tooth: Tooth {
-    @is_numb(tooth) == ((old self).is_numb(tooth) or @is_on_branch(tooth, nerve))
-  }
+// Whether exactly the teeth on this nerve's branches have gone numb, and nothing else has changed.
+pub spec fn Mouth.is_numbed_from(self, was: Mouth, nerve: Nerve) -> Bool {
+  self == Mouth { ..was, numbed: @numbed }
+    and every other: Nerve {
+      @numbed.has(other) == (was.numbed.has(other) or other == nerve)
+    }
+    and every tooth: Tooth {
+      @is_numb(tooth) == (was.is_numb(tooth) or @is_on_branch(tooth, nerve))
+    }
+}
 
-  claim self == Mouth { ..old self, numbed: @numbed }
+pub fn Mouth.numb(edit self, nerve: Nerve) {
+  claim @is_numbed_from(old self, nerve)
 
   @numbed.push_unique(nerve)
 }
 
-pub fn Mouth.wake(edit self, nerve: Nerve) { @numbed.retain(other => other != nerve) }
+// Whether just this nerve has woken, and nothing else has changed.
+pub spec fn Mouth.is_woken_from(self, was: Mouth, nerve: Nerve) -> Bool {
+  self == Mouth { ..was, numbed: @numbed } and every other: Nerve {
+    @numbed.has(other) == (was.numbed.has(other) and other != nerve)
+  }
+}
+
+pub fn Mouth.wake(edit self, nerve: Nerve) {
+  claim @is_woken_from(old self, nerve)
+
+  @numbed.retain(other => other != nerve)
+}
 
 pub fn Mouth.wake_all(edit self) { @numbed.clear() }
 

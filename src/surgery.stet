@@ -42,14 +42,14 @@ spec fn is_fair(before: Jaws?, after: Jaws?) -> Bool {
 pub fn Surgery.new(seed: u64) -> Surgery { Surgery { rng: random.new(seed) } }
 
 pub fn Surgery.join(edit self, name: Str) -> List<Event> {
-  claim @team == old @team + [Dentist { name }] and @jaws() == (old self).jaws()
+  claim @team == old @team + [Dentist { name }] and @visit == old @visit
 
   @team.push(Dentist { name })
   [:joined(name)]
 }
 
 pub fn Surgery.leave(edit self, name: Str) -> List<Event> {
-  claim @jaws() == (old self).jaws()
+  claim @visit == old @visit
   claim every was in old @team { was.name == name or @team.has(was) }
 
   @team.retain(dentist => dentist.name != name)
@@ -70,6 +70,30 @@ pub fn Surgery.act(edit self, name: Str, action: Action) -> List<Event> {
 
   // Nothing keeps a player from climbing out.
   claim if action == :climb_out { @team[(old self).seat_of(name)].is_out_within(max_depth) }
+
+  // `numb` and `wake` do just what they say. No other command changes the mouth, nor does a
+  // refusal.
+  claim if old @visit is some(was) {
+    @visit is some(now) and match action {
+      :attend(:numb(nerve)) if succeeds => now.mouth.is_numbed_from(was.mouth, nerve)
+      :attend(:wake(nerve)) if succeeds => now.mouth.is_woken_from(was.mouth, nerve)
+      else => now.mouth == was.mouth
+    }
+  }
+
+  // Anyone inside with free hands can numb a live nerve, or wake a numb one.
+  claim if old @visit is some(was) and not was.is_leaving and (old self).dentist(name).is_ready() {
+    match action {
+      :attend(:numb(nerve)) => succeeds == not was.mouth.numbed.has(nerve)
+      :attend(:wake(nerve)) => succeeds == was.mouth.numbed.has(nerve)
+      else => true
+    }
+  }
+
+  // A tap reports what the named tooth really feels.
+  claim if succeeds and action is :attend(:tap(tooth)) {
+    old @visit is some(was) and result == [:tapped(name, tooth, was.mouth.tap(tooth))]
+  }
 
   seat = @seat_of(name)
   match action {
