@@ -25,6 +25,15 @@ pub fn Dentist.is_treating(self, tooth: Tooth) -> Bool {
   @job is :treating(suspect, _) and suspect.tooth == tooth
 }
 
+pub spec fn Dentist.treatment(self) -> Trouble? {
+  if @job is :treating(suspect, _) { suspect } else { none }
+}
+
+// Whether this treatment of theirs is in its last second.
+pub spec fn Dentist.is_finishing(self, suspect: Trouble) -> Bool {
+  @job is :treating(theirs, seconds_left) and theirs == suspect and seconds_left <= 1
+}
+
 // Whether they'll be outside in this many seconds, and stay there, with no further command.
 pub spec fn Dentist.is_out_within(self, seconds: Int) -> Bool {
   (@depth == 0 and @job is none) or (@depth <= seconds and @job == :climbing(0))

@@ -150,10 +150,24 @@ pub fn Mouth.can_treat(self, suspect: Trouble) -> Bool {
   }
 }
 
+// Whether this tooth has had just the treatment for this ailment, or with none, is unchanged.
+pub spec fn Mouth.is_treated_from(self, was: Mouth, tooth: Tooth, treatment: Ailment?) -> Bool {
+  height = was.bite.heights[tooth]
+  match treatment {
+    none => @bite.heights[tooth] == height and @enamel[tooth] == was.enamel[tooth]
+    :pressure => @bite.heights[tooth] == height.lower and @enamel[tooth] == was.enamel[tooth]
+    :cavity => @bite.heights[tooth] == (height.higher else height) and @enamel[tooth] == :filled
+  }
+}
+
 // Fills or files a tooth. A filling leaves it a notch taller, so both change the bite.
 pub fn Mouth.treat(edit self, suspect: Trouble) {
   require @can_treat(suspect)
   claim if suspect.ailment == :cavity { not @has(suspect.tooth, :cavity) }
+  claim @roots == old @roots and @numbed == old @numbed
+  claim every tooth: Tooth {
+    @is_treated_from(old self, tooth, if tooth == suspect.tooth { suspect.ailment } else { none })
+  }
 
   match suspect.ailment {
     :cavity => {

@@ -4,8 +4,9 @@ import random { Rng }
 import ./dentist { Dentist, Depth, depth_of, max_depth }
 import ./event { Action, Event, Refusal }
 import ./jaws { Jaws }
-import ./mouth { Trouble }
+import ./mouth { Mouth, Trouble }
 import ./patient { next_patient }
+import ./tooth { Tooth }
 import ./visit { Visit }
 
 pub type Surgery {
@@ -29,6 +30,22 @@ pub type Surgery {
       if visit.mouth.has(trouble.tooth, trouble.ailment) { visit.chart.troubles.has(trouble) }
     }
   }
+
+  // Each treatment that's under way has its tooth to itself, and can be finished.
+  claim if @visit is some(visit) { can_all_finish(@team, visit.mouth) }
+
+spec fn can_all_finish(team: [Dentist], mouth: Mouth) -> Bool {
+  every seat, dentist in team {
+    if dentist.treatment() is some(suspect) {
+      mouth.can_treat(suspect) and every other in 0..team.size {
+        other == seat or not team[other].is_treating(suspect.tooth)
+      }
+    }
+  }
+}
+
+// The manticore in the chair, or else the one that left last.
+spec fn Surgery.latest_visit(self) -> Visit? { @visit else @last_visit }
 
 spec fn Surgery.jaws(self) -> Jaws? { @visit?.jaws }
 
@@ -88,6 +105,13 @@ pub fn Surgery.act(edit self, name: Str, action: Action) -> List<Event> {
       :attend(:wake(nerve)) => succeeds == was.mouth.numbed.has(nerve)
       else => true
     }
+  }
+
+  // `fill` and `file` start work on the tooth that was named, and nothing else starts any.
+  claim if succeeds and action is :treat(suspect) {
+    @team[(old self).seat_of(name)].treatment() == suspect
+  } else {
+    every seat, dentist in @team { dentist.treatment() is none or dentist == (old @team)[seat] }
   }
 
   // A tap reports what the named tooth really feels.
@@ -153,15 +177,28 @@ pub fn Surgery.tick(edit self) -> List<Event> {
     }
   }
 
-  edit visit = @visit else return []
-  var events = List<Event>()
-  for edit dentist in @team {
-    if visit.is_leaving and dentist.job is :treating(_, _) { dentist.job = none }
-    job = dentist.tick() else continue
-    events.push(:finished(dentist.name, job))
-    if job is :treating(suspect, _) { events += visit.finish_treatment(suspect) }
+  // The teeth change by exactly the treatments that end now, and no job moves to another tooth.
+  claim if old @visit is some(was) {
+    @latest_visit() is some(now) and shows_work(now.mouth, was, old @team)
   }
 
+  claim every seat, dentist in @team {
+    dentist.treatment() is none or dentist.treatment() == (old @team)[seat].treatment()
+  }
+
+  // The nerves stay where they are, and only a swallow wakes them.
+  claim if old @visit is some(was) {
+    @latest_visit() is some(now)
+      and now.mouth.roots == was.mouth.roots
+      and if now.jaws.phase == :shut and was.jaws.phase != :shut {
+        now.mouth.numbed.is_empty()
+      } else {
+        now.mouth.numbed == was.mouth.numbed
+      }
+  }
+
+  edit visit = @visit else return []
+  var events = work(edit @team, edit visit)
   events += visit.tick(edit @rng)
   if visit.jaws.phase != :shut { return events }
   if @team.any(dentist => not dentist.is_outside()) { visit.temper.annoy(:mouthful_of_dentist) }
@@ -170,6 +207,42 @@ pub fn Surgery.tick(edit self) -> List<Event> {
     events.push(:departed(visit.name))
     if visit.is_cured() { @cures += 1 }
     @last_visit = @visit.take()
+  }
+
+  events
+}
+
+spec fn ends_now(suspect: Trouble, visit: Visit, team: [Dentist]) -> Bool {
+  not visit.is_leaving and any dentist in team { dentist.is_finishing(suspect) }
+}
+
+// Whether each tooth has had the treatment that this team was finishing on it, and no other.
+spec fn shows_work(mouth: Mouth, was: Visit, team: [Dentist]) -> Bool {
+  every tooth: Tooth {
+    is_filled = ends_now(Trouble { tooth, ailment: :cavity }, was, team)
+    is_filed = ends_now(Trouble { tooth, ailment: :pressure }, was, team)
+    mouth.is_treated_from(
+      was.mouth,
+      tooth,
+      if is_filled { :cavity } else if is_filed { :pressure } else { none },
+    )
+  }
+}
+
+// Gives everyone a second at their jobs.
+fn work(edit team: List<Dentist>, edit visit: Visit) -> List<Event> {
+  proved require can_all_finish(team, visit.mouth)
+  claim can_all_finish(team, visit.mouth)
+  claim shows_work(visit.mouth, old visit, old team)
+
+  var events = List<Event>()
+  for seat, edit dentist in team {
+    invariant shows_work(visit.mouth, old visit, (old team)[..seat])
+
+    if visit.is_leaving and dentist.job is :treating(_, _) { dentist.job = none }
+    job = dentist.tick() else continue
+    events.push(:finished(dentist.name, job))
+    if job is :treating(suspect, _) { events += visit.finish_treatment(suspect) }
   }
 
   events

@@ -76,6 +76,20 @@ test "tools need free hands in the right row" {
   expect surgery.act("ann", :attend(each(event.Care.tap(0), event.Care.numb(:red)))) fails :busy
 }
 
+test "filing takes 4 seconds and filling 8, and only then does that one tooth change" {
+  (ailment, seconds) = each((mouth.Ailment.pressure, 4), (mouth.Ailment.cavity, 8))
+  var surgery = sample_surgery(), expected = sample_mouth()
+  send_in(edit surgery, "ann", :b)
+  _ = surgery.act("ann", :treat(trouble("b3", ailment)))
+  expect wait(edit surgery, seconds - 1) == [] and in_chair(surgery).mouth == expected
+
+  expected.bite.heights[at("b3")] = if ailment == :cavity { :proud } else { :low }
+  if ailment == :cavity { expected.enamel[at("b3")] = :filled }
+  expect surgery.tick() is [:finished("ann", :treating(done, _)), ..]
+    and done == trouble("b3", ailment)
+  expect in_chair(surgery).mouth == expected
+}
+
 test "a tooth takes one dentist, one filling, and no filing past a stump" {
   var surgery = sample_surgery()
   for name in ["ann", "bob"] { send_in(edit surgery, name, :a) }
