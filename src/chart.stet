@@ -12,12 +12,24 @@ pub fn Chart.new(mouth: Mouth) -> Chart {
   Chart { on_arrival: mouth.troubles(), troubles: mouth.troubles() }
 }
 
+// Whether it has just what's wrong with this mouth, and no guesses.
+pub spec fn Chart.is_new_for(self, mouth: Mouth) -> Bool {
+  @guesses.is_empty() and @on_arrival == @troubles and every trouble: Trouble {
+    @troubles.has(trouble) == mouth.has(trouble.tooth, trouble.ailment)
+  }
+}
+
+// Whether its troubles are just the earlier ones, and those that this mouth has now.
+pub spec fn Chart.follows_truly(self, was: Chart, mouth: Mouth) -> Bool {
+  @on_arrival == was.on_arrival and every trouble: Trouble {
+    @troubles.has(trouble)
+      == (was.troubles.has(trouble) or mouth.has(trouble.tooth, trouble.ailment))
+  }
+}
+
 // Records what is wrong with the mouth now.
 pub fn Chart.observe(edit self, mouth: Mouth) {
-  claim every trouble: Trouble {
-    @troubles.has(trouble)
-      == ((old @troubles).has(trouble) or mouth.has(trouble.tooth, trouble.ailment))
-  }
+  claim @follows_truly(old self, mouth)
 
   @troubles += mouth.troubles().filter(trouble => not @troubles.has(trouble))
 }

@@ -31,6 +31,20 @@ pub type Surgery {
     }
   }
 
+  // A chart gains only troubles that are there to be felt when a call ends, and loses none.
+  claim every method {
+    if old @visit is some(was) {
+      @latest_visit() is some(now) and now.chart.follows_truly(was.chart, now.mouth)
+    } else if @visit is some(now) {
+      now.chart.is_new_for(now.mouth)
+    }
+  }
+
+  // The chart that a manticore left stays as it is until the next one leaves.
+  claim every method {
+    @last_visit == old @last_visit or (old @visit is not none and @visit is none)
+  }
+
   // Each treatment that's under way has its tooth to itself, and can be finished.
   claim if @visit is some(visit) { can_all_finish(@team, visit.mouth) }
 
@@ -114,6 +128,14 @@ pub fn Surgery.act(edit self, name: Str, action: Action) -> List<Event> {
     every seat, dentist in @team { dentist.treatment() is none or dentist == (old @team)[seat] }
   }
 
+  // Of all the commands, only `guess` writes on the chart, and it always does.
+  claim if old @visit is some(was) {
+    @visit is some(now) and every suspect: Trouble {
+      now.chart.guesses.has(suspect)
+        == (was.chart.guesses.has(suspect) or action == :attend(:guess(suspect)))
+    }
+  }
+
   // A tap reports what the named tooth really feels.
   claim if succeeds and action is :attend(:tap(tooth)) {
     old @visit is some(was) and result == [:tapped(name, tooth, was.mouth.tap(tooth))]
@@ -186,6 +208,14 @@ pub fn Surgery.tick(edit self) -> List<Event> {
     dentist.treatment() is none or dentist.treatment() == (old @team)[seat].treatment()
   }
 
+  // Just the treatments that end now are added to the guesses.
+  claim if old @visit is some(was) {
+    @latest_visit() is some(now) and every suspect: Trouble {
+      now.chart.guesses.has(suspect)
+        == (was.chart.guesses.has(suspect) or ends_now(suspect, was, old @team))
+    }
+  }
+
   // The nerves stay where they are, and only a swallow wakes them.
   claim if old @visit is some(was) {
     @latest_visit() is some(now)
@@ -238,6 +268,11 @@ fn work(edit team: List<Dentist>, edit visit: Visit) -> List<Event> {
   var events = List<Event>()
   for seat, edit dentist in team {
     invariant shows_work(visit.mouth, old visit, (old team)[..seat])
+    invariant every suspect: Trouble {
+      visit.chart.guesses.has(suspect)
+        == ((old visit).chart.guesses.has(suspect)
+          or ends_now(suspect, old visit, (old team)[..seat]))
+    }
 
     if visit.is_leaving and dentist.job is :treating(_, _) { dentist.job = none }
     job = dentist.tick() else continue
