@@ -49,10 +49,19 @@ pub fn Hub.leave(edit self, edit tx: Tx, name: Str) {
   @announce(edit tx, @surgery.leave(name))
 }
 
-pub fn Hub.tick(edit self, edit tx: Tx) { @announce(edit tx, @surgery.tick()) }
+pub fn Hub.tick(edit self, edit tx: Tx) {
+  claim Surgery.tick.calls.size == 1
+
+  @announce(edit tx, @surgery.tick())
+}
 
 // Does what a player typed, or tells them why not.
 pub fn Hub.handle(edit self, edit tx: Tx, name: Str, order: Command) {
+  // A command does at most one thing in the game: what was asked, as the player who asked.
+  claim before Surgery.act(_, who, action) { who == name and order == :act(action) }
+  claim Surgery.act.calls.size <= 1
+  claim if order is not :act(_) { @surgery == old @surgery }
+
   if @outboxes.at(name).is_last { return }  // They've quit, or are being dropped.
   @obey(edit tx, name, order) catch refusal { @tell(edit tx, name, refusal.advice) }
 }

@@ -262,6 +262,7 @@ spec fn shows_work(mouth: Mouth, was: Visit, team: [Dentist]) -> Bool {
 // Gives everyone a second at their jobs.
 fn work(edit team: List<Dentist>, edit visit: Visit) -> List<Event> {
   proved require can_all_finish(team, visit.mouth)
+  claim never panics
   claim can_all_finish(team, visit.mouth)
   claim shows_work(visit.mouth, old visit, old team)
 

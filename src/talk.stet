@@ -7,6 +7,7 @@ import ./command { max_name_size }
 import ./hub { Shared }
 import ./inbox { Inbox }
 import ./lines { LineSplitter, max_line_size }
+import ./surgery
 
 const full_notice = "The surgery is full. Try again later.\n"
 const overflow_notice = "Slow down. Your lines are being dropped.\n"
@@ -28,6 +29,9 @@ fn leave(name: Str) {
 }
 
 pub fn handle_connection(edit connection: listener.Connection) {
+  // Nothing that a player sends makes the game's clock tick.
+  claim surgery.Surgery.tick never called
+
   connection.send("THE MANTICORE'S DENTIST\nWhat's your name?\n")
   player = admit(edit connection) else return connection.send(full_notice)
   connection.idle_timeout = forever  // A player may only listen. TCP keepalive drops a dead one.
