@@ -7,8 +7,8 @@ import ./nerve { Nerve }
 import ./patient { next_patient }
 import ./tooth { tooth_name }
 
-fn with_server(scenario: fn()) {
-  scenarios.run(main, settings: ["--listen", "127.0.0.1:8090", "--seed", "1"], scenario)
+fn with_server(scenario: fn(), seed: Int = 1) {
+  scenarios.run(main, settings: ["--listen", "127.0.0.1:8090", "--seed", "{seed}"], scenario)
 }
 
 // Returns what the player has been sent since they last looked.
@@ -242,6 +242,46 @@ test "a lone player is shown how to check their numbing" with scenarios {
     _ = send("ann", "numb blue\nout")
     _ = await_text("ann", "With red and blue numb, it shrugs: nothing hurts.")
   })
+}
+
+test "`look` counts the warning down, even for someone who joins partway through" with scenarios {
+  with_server(() => {
+    send_ann_to_the_back()
+    _ = await_text("ann", "!!")
+    wait(5s)
+    expect send("ann", "look").ends_with("!! The jaws close in 7 seconds.\n")
+    expect send("cat", "cat").ends_with("!! The jaws close in 7 seconds.\n")
+    _ = await_text("ann", "SNAP")
+    expect send("ann", "look").ends_with("The jaws are shut. Give it a moment.\n")
+  })
+}
+
+test "a tap is felt where the ache is, and the chart shows what was typed" with scenarios {
+  with_server(() => {
+    join(["ann", "bob"])
+    expect send("bob", "next").ends_with("It points with its tail: a stab at a1, a throb at b8.\n")
+    climb("ann", "a")
+    _ = receive("bob")
+    expect send("ann", "tap a1").starts_with("ann taps a1. Tink. Nothing.")
+    expect not receive("bob").contains("clutches")
+    flinch = send("ann", "tap a4")
+    expect flinch.starts_with("ann taps a4. The whole jaw flinches!") and flinch.lines().size == 1
+    expect receive("bob") == "{flinch}It clutches its cheek: a stab at a1.\n"
+
+    expect send("ann", "guess a1 cavity") == "ann writes on the chart: a1, cavity.\n"
+    _ = send("ann", "fill a4")
+    expect await_text("ann", "It HOWLS").contains("ann has filled a4")
+    _ = send("ann", "dismiss")
+    _ = await_text("ann", "has left")
+    expect send("ann", "chart").trim_end() == """
+      --- The chart of Roxana the Peevish: still in pain ---
+      Tooth  Your guess  The truth  Felt at  In the end
+      a4     cavity      cavity     a1       gone
+      b7     (missed)    pressure   b8       still hurts
+      a1     cavity      no cavity
+      You found 1 of 2 troubles, with 1 wrong guess.
+      """
+  }, seed: 7)
 }
 
 // Checks what Bob sees against the nerves that Ann has numbed, going only by their names.
