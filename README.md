@@ -33,22 +33,43 @@ Cure everything before the manticore's patience runs out, and type `out` wheneve
 Cured or not, it leaves a chart of your guesses and its real troubles.
 
 ## What's proved
-- Numbing a nerve silences exactly the teeth on its branches.
+These hold of the game itself, from a command that has been understood to the state and the events
+that follow. They don't cover the text on either side of that, or a call that panics.
+
+**Numbing and pain**
+- `numb` silences exactly the teeth on that nerve's branches, and `wake` wakes just its nerve. Anyone
+  inside with free hands can numb a live nerve or wake a numb one, until the beast gets up to leave.
+- No other command changes the mouth, nor does a refused one, nor anyone joining or leaving. Time
+  changes it only by finishing treatments, and by waking every nerve as the jaws shut.
 - Every complaint, and every flinch, comes from a real cavity or pressure point in a tooth that
-  isn't numb. Every such trouble causes a complaint.
-- The jaws only shut, and a manticore only leaves, after a warning that lasts 12 ticks of the game's
-  clock. Climbing out takes at most 6, nobody else can hinder it, and whoever is out in time isn't
-  caught.
-- Filing a tooth lowers its share of the bite, and raises every other tooth's.
+  isn't numb. Every such trouble causes a complaint, and a flinch if a tap jars it.
+
+**The jaws**
+- They only shut, and a manticore only leaves, after a warning that lasts 12 ticks of the game's
+  clock. Nothing that a player sends makes that clock tick.
+- Climbing out takes at most 6 ticks, no other player's command can hinder it, and whoever is out in
+  time isn't caught.
+- Once the server has read the `out` of a player who has climbed in, pacing doesn't delay it,
+  however many of their lines are waiting.
+
+**Treatments and the chart**
+- A finished filing lowers the tooth that was named by a notch, and a filling fills it and raises it
+  if it can go higher. No other tooth changes. Finishing them never panics.
+- Lowering a tooth lowers its share of the bite, and raises every other tooth's.
 - A tooth with a cavity can still take a filling, and a pressure point has something left to file.
-- Every trouble is recorded on the chart. Each recorded trouble and guess is then marked found,
-  missed or imagined, exactly as the record says.
+- The chart records exactly the troubles that were there on arrival or at the end of some tick, and
+  exactly the team's guesses and finished treatments. Each is then marked found, missed or imagined,
+  as that record says.
 
 ## What's only tested
-- That a tick lasts at least a second, and that the warning reaches each player's connection. A slow
-  network eats into the six seconds to spare.
-- Reading commands, all of the wording, who is told what, and slow or flooding players.
-- Where the pressure threshold lies, how new mouths are made, waking a nerve, and patience.
-- That the chart records just the team's guesses, and no trouble that wasn't real.
+- That a tick lasts at least a second, that the warning reaches each player's connection, and that
+  their `out` is read and passed to the game, even with a line unfinished or behind a flood.
+  A slow network eats into the six seconds to spare. So does a client that falls behind in reading,
+  since the server reads nothing from it while it waits to send.
+- Which command a line means, all of the wording, who is told what, and the pace of lines.
+- Where the pressure threshold lies, which teeth a tap jars, how new mouths are made, and patience.
+- When a tap or a treatment is allowed, and how long a treatment takes.
+- That the chart lists nothing twice.
 - That any mouth can be cured in the end, and that a team which only reads the text can win.
-- That the server doesn't panic. Its few remaining assumptions are checked at run time.
+- That the rest of the server doesn't panic. Its few assumptions, such as that whoever acts is on
+  the team, are checked at run time.
