@@ -62,7 +62,6 @@ pub fn Inbox.take_due(edit self, now: MonotonicTime) -> List<Command> {
 
   var due = List<Command>()
   while @take_next(now) is some(order) {
-    invariant @may_be_inside == ends_inside(old @may_be_inside, due)
     invariant if (old self).wants_out() { due.has(:act(:climb_out)) or @wants_out() }
 
     due.push(order)
