@@ -31,8 +31,10 @@ pub fn Inbox.add(edit self, take order: Command) -> Bool {
   claim result == (old @waiting.size < max_waiting)
   claim if result { @waiting == old @waiting + [order] }
 
-  // There's always room for `out`.
+  // There's always room for `out`, and no flood pushes it out again.
   claim if order == :act(:climb_out) { @waiting.last() == order }
+  claim if (old @waiting).has(:act(:climb_out)) { @waiting.has(:act(:climb_out)) }
+  claim @may_be_inside == old @may_be_inside
 
   has_room = @waiting.size < max_waiting
   if has_room { @waiting.push(order) } else if is_out(order) { @waiting[max_waiting - 1] = order }
