@@ -170,6 +170,20 @@ fn send_ann_to_the_back() {
   climb("ann", "c")
 }
 
+test "a colleague's countdown holds, even if the manticore is dismissed" with scenarios {
+  lines = each("warn\ndismiss", "dismiss\nwarn")
+  with_server(() => {
+    send_ann_to_the_back()
+    _ = await_text("bob", "Its throat bobs.")
+    _ = send("bob", lines)
+    expect receive("ann").contains("The jaws close in 24 seconds.")
+    wait(16s)
+    heard = send("ann", "out")
+    expect not heard.contains("still inside")
+    expect not await_text("ann", "has left").contains("still inside")
+  })
+}
+
 test "an unfinished line, however long, doesn't delay the warning" with scenarios {
   size = each(3, 400, 504, 100_000)
   with_server(() => {
