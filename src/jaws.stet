@@ -16,7 +16,7 @@ pub type Calm = Int where 40 <= it <= 70
 pub type Phase = relaxed | gulping | closing | shut
 
 pub type Jaws { pub readonly phase: Phase, pub readonly seconds_left: Int }
-  claim @seconds_left >= 1
+  claim 1 <= @seconds_left <= 70
 
 pub fn Jaws.new(calm: Calm) -> Jaws { Jaws { phase: :relaxed, seconds_left: calm } }
 

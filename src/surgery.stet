@@ -19,6 +19,13 @@ pub type Surgery {
   // Whatever happens, the jaws only shut at the end of a whole warning.
   claim every method { is_fair((old self).jaws(), @jaws()) }
 
+  // Once the team has been given a countdown, nothing takes more than a second off it.
+  claim every method {
+    if (old self).countdown() is some(seconds) and seconds > 1 {
+      @countdown() == seconds or @countdown() == seconds - 1
+    }
+  }
+
   // Nobody is left inside shut jaws, or in a manticore that has gone.
   claim if @visit is none or @visit?.jaws.phase == :shut {
     every dentist in @team { dentist.depth == 0 and dentist.job is none }
@@ -62,6 +69,13 @@ spec fn can_all_finish(team: [Dentist], mouth: Mouth) -> Bool {
 spec fn Surgery.latest_visit(self) -> Visit? { @visit else @last_visit }
 
 spec fn Surgery.jaws(self) -> Jaws? { @visit?.jaws }
+
+// The seconds until the jaws shut, if a colleague or the beast has warned of it.
+spec fn Surgery.countdown(self) -> Int? {
+  visit = try @visit
+  is_announced = visit.is_swallow_announced or visit.jaws.phase == :closing
+  if is_announced { visit.jaws.seconds_until_shut() } else { none }
+}
 
 // A manticore arrives with its jaws relaxed, and can only leave once they could have shut.
 spec fn is_fair(before: Jaws?, after: Jaws?) -> Bool {
@@ -134,6 +148,11 @@ pub fn Surgery.act(edit self, name: Str, action: Action) -> List<Event> {
       now.chart.guesses.has(suspect)
         == (was.chart.guesses.has(suspect) or action == :attend(:guess(suspect)))
     }
+  }
+
+  // A colleague's warning calls out the real countdown.
+  claim if succeeds and action == :attend(:warn) {
+    @countdown() is some(seconds) and result == [:warned(name, seconds)]
   }
 
   // A tap reports what the named tooth really feels.
