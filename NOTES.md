@@ -31,8 +31,8 @@
   cancels any `climb` that it overtakes, and the other lines keep their order.
 - The beast holds still for 40 to 70 seconds. Its throat then bobs for 12, it warns for 12, and its
   jaws stay shut for 3. From the warning until they open, the only new climb allowed is `out`.
-- A beast that gets up to leave starts its 12-second warning at once, even if a colleague has just
-  called a longer one.
+- A beast that gets up to leave starts its 12-second warning at once, unless a colleague has called
+  the coming swallow. Then it keeps to their countdown.
 - Any nerve can be numbed from any row. A tooth can only be tapped or treated from its own row.
 - Filling takes 8 seconds and filing 4. A dropped job changes nothing, and all treatments are
   dropped when the beast gets up to leave.

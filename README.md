@@ -47,6 +47,7 @@ that follow. They don't cover the text on either side of that, or a call that pa
 **The jaws**
 - They only shut, and a manticore only leaves, after a warning that lasts 12 ticks of the game's
   clock. Nothing that a player sends makes that clock tick.
+- The countdown that a colleague calls is never cut short, even if the manticore gets up to leave.
 - Climbing out takes at most 6 ticks, no other player's command can hinder it, and whoever is out in
   time isn't caught.
 - Once the server has read the `out` of a player who has climbed in, pacing doesn't delay it,

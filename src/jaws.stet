@@ -43,20 +43,20 @@ pub spec fn Jaws.follows_fairly(self, before: Jaws) -> Bool {
   }
 }
 
-// Lets a second pass, and returns the phase that it began, if any. A manticore that's leaving
+// Lets a second pass, and returns the phase that it began, if any. A manticore in a hurry
 // doesn't wait for its next swallow.
-pub fn Jaws.tick(edit self, is_leaving: Bool, next_calm: Calm) -> Phase? {
+pub fn Jaws.tick(edit self, is_hurried: Bool, next_calm: Calm) -> Phase? {
   claim @follows_fairly(old self)
   claim result == if @phase == old @phase { none } else { @phase }
 
-  is_cut_short = is_leaving and @phase is :relaxed | :gulping
+  is_cut_short = is_hurried and @phase is :relaxed | :gulping
   if @seconds_left > 1 and not is_cut_short {
     @seconds_left -= 1
     return none
   }
 
   self = match @phase {
-    :relaxed if not is_leaving => Jaws { phase: :gulping, seconds_left: gulping_seconds }
+    :relaxed if not is_hurried => Jaws { phase: :gulping, seconds_left: gulping_seconds }
     :relaxed | :gulping => Jaws { phase: :closing, seconds_left: warning_seconds }
     :closing => Jaws { phase: :shut, seconds_left: shut_seconds }
     :shut => Jaws(next_calm)

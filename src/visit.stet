@@ -140,7 +140,10 @@ pub fn Visit.tick(edit self, edit rng: Rng) -> List<Event> {
   @chart.observe(@mouth)
 
   var events = @tick_mood(edit rng)
-  match @jaws.tick(@is_leaving, random_calm(edit rng)) {
+
+  // Even a manticore that's leaving keeps to the countdown that a colleague has called.
+  is_hurried = @is_leaving and not @is_swallow_announced
+  match @jaws.tick(is_hurried, random_calm(edit rng)) {
     none => {}
     :gulping => events.push(:gulping)
     :closing => {
