@@ -218,6 +218,15 @@ test "a manticore that's fed up still gives the whole warning" {
   expect surgery.tick() is [:shut, :caught("ann"), :departed(_)] and surgery.cures == 0
 }
 
+test "once patience has run out, it's too late to soothe" {
+  var surgery = sample_surgery()
+  send_in(edit surgery, "ann", :a)
+  [:whim(wanted)] = wait(edit surgery, 33) else panic("no whim")
+  while patience(surgery) > 0 { _ = surgery.act("ann", :attend(:tap(at("a2")))) }
+  expect surgery.act("bob", :attend(:soothe(wanted))) fails :leaving
+  expect surgery.tick() == [:fed_up, :closing(true)]
+}
+
 // A player's turn at random. They climb to a tooth's row before they treat it, so that most
 // treatments get under way.
 type Player = ann | bob | cat
