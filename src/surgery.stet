@@ -31,6 +31,11 @@ pub type Surgery {
     every dentist in @team { dentist.depth == 0 and dentist.job is none }
   }
 
+  // Patience that has run out doesn't come back.
+  claim every method {
+    if old @visit?.temper.patience == 0 { @latest_visit()?.temper.patience == 0 }
+  }
+
   // Whatever is wrong in the mouth is on its chart.
   claim if @visit is some(visit) {
     every trouble: Trouble {
@@ -201,6 +206,9 @@ pub fn Surgery.tick(edit self) -> List<Event> {
   claim if @jaws()?.phase == :closing and (old self).jaws()?.phase != :closing {
     result.has(:closing(true)) or result.has(:closing(false))
   }
+
+  // A manticore with no patience left gets up to leave.
+  claim if old @visit?.temper.patience == 0 { @latest_visit() is some(now) and now.is_leaving }
 
   // Whoever is on their way out gets a second closer, and isn't caught if that was enough.
   claim @team.size == old @team.size
