@@ -48,6 +48,7 @@ that follow. They don't cover the text on either side of that, or a call that pa
 - They only shut, and a manticore only leaves, after a warning that lasts 12 ticks of the game's
   clock. Nothing that a player sends makes that clock tick.
 - The countdown that a colleague calls is never cut short, even if the manticore gets up to leave.
+- Once its patience has run out, it gets up to leave on the next tick, and can't be soothed back.
 - Climbing out takes at most 6 ticks, no other player's command can hinder it, and whoever is out in
   time isn't caught.
 - Once the server has read the `out` of a player who has climbed in, pacing doesn't delay it,
@@ -68,7 +69,8 @@ that follow. They don't cover the text on either side of that, or a call that pa
   A slow network eats into the six seconds to spare. So does a client that falls behind in reading,
   since the server reads nothing from it while it waits to send.
 - Which command a line means, all of the wording, who is told what, and the pace of lines.
-- Where the pressure threshold lies, which teeth a tap jars, how new mouths are made, and patience.
+- Where the pressure threshold lies, which teeth a tap jars, how new mouths are made, and what
+  costs or restores patience.
 - When a tap or a treatment is allowed, and how long a treatment takes.
 - That the chart lists nothing twice.
 - That any mouth can be cured in the end, and that a team which only reads the text can win.

@@ -72,6 +72,7 @@ pub fn Visit.attend(edit self, dentist: Dentist, care: Care) -> List<Event> {
     }
     :soothe(comfort) => {
       check_outside(dentist)
+      if @temper.patience == 0 { fail Refusal.leaving }
       if @temper.whim is none { fail Refusal.no_whim }
       [:soothed(dentist.name, comfort, @temper.soothe(comfort))]
     }
