@@ -1,4 +1,5 @@
 // These tests run the real main on a simulated network and clock.
+import net
 import random
 import tasks
 import server/scenarios { checkpoint, close, send_sigterm, wait, write_bytes, write_bytes_until }
@@ -222,6 +223,26 @@ test "a player whose lines are waiting hears the warning, and can answer it" wit
     expect receive("ann").contains("!!")
     expect send("ann", "CLIMB  Out\r").contains("ann starts to climb out.")
     expect not await_text("ann", "SNAP").contains("still inside")
+  })
+}
+
+// Ann ends up in the back row, having read nothing. About 50 pages of help fill her connection.
+fn send_ann_in_unread(pages: Size) -> net.Conn {
+  join(["bob"])
+  _ = send("bob", "next")
+  ann = net.connect("127.0.0.1", 8090)
+  ann.add("ann\nclimb c\n{"help\n".repeat(pages)}")
+  wait(25s)
+  ann
+}
+
+test "a player who has fallen behind in reading can still climb out" with scenarios {
+  with_server(() => {
+    ann = send_ann_in_unread(100)
+    _ = send("bob", "dismiss")
+    ann.add("out\n")
+    heard = await_text("bob", "has left")
+    expect heard.contains("ann is outside") and not heard.contains("still inside")
   })
 }
 
