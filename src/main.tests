@@ -246,6 +246,27 @@ test "a player who has fallen behind in reading can still climb out" with scenar
   })
 }
 
+type Pages = Int where 0 <= it <= 100
+type Flood = Int where 0 <= it <= 1500
+
+test "however much is unread either way, `out` begins at once, and the news isn't lost" (
+  pages: Pages,
+  flood: Flood,
+) with scenarios {
+  with_server(() => {
+    ann = send_ann_in_unread(pages)
+    ann.add("{"look\n".repeat(flood)}out\n")
+    expect receive("bob").ends_with("ann starts to climb out.\n")
+
+    var heard = List<u8>()
+    while not heard.contains("ann starts to climb out.") {
+      heard += ann.next() else panic("she was dropped")
+    }
+
+    expect heard.utf8_lossy().count("say WORDS") == pages
+  })
+}
+
 test "a player who drops while their lines are waiting soon leaves the team" with scenarios {
   with_server(() => {
     join(["ann", "bob"])
