@@ -65,9 +65,9 @@ that follow. They don't cover the text on either side of that, or a call that pa
 
 ## What's only tested
 - That a tick lasts at least a second, that the warning reaches each player's connection, and that
-  their `out` is read and passed to the game, even with a line unfinished or behind a flood.
-  A slow network eats into the six seconds to spare. So does a client that falls behind in reading,
-  since the server reads nothing from it while it waits to send.
+  their `out` is read and passed to the game, even behind a flood or while their news is unread.
+  A slow network eats into the six seconds to spare, and the warning comes after any news that a
+  player has yet to read.
 - Which command a line means, all of the wording, who is told what, and the pace of lines.
 - Where the pressure threshold lies, which teeth a tap jars, how new mouths are made, and what
   costs or restores patience.

@@ -55,6 +55,9 @@ pub fn Hub.tick(edit self, edit tx: Tx) {
   @announce(edit tx, @surgery.tick())
 }
 
+// Whether they've quit, or are being dropped.
+pub fn Hub.is_going(self, name: Str) -> Bool { @outboxes.at(name).is_last }
+
 // Does what a player typed, or tells them why not.
 pub fn Hub.handle(edit self, edit tx: Tx, name: Str, order: Command) {
   // A command does at most one thing in the game: what was asked, as the player who asked.
@@ -62,7 +65,7 @@ pub fn Hub.handle(edit self, edit tx: Tx, name: Str, order: Command) {
   claim Surgery.act.calls.size <= 1
   claim if order is not :act(_) { @surgery == old @surgery }
 
-  if @outboxes.at(name).is_last { return }  // They've quit, or are being dropped.
+  if @is_going(name) { return }
   @obey(edit tx, name, order) catch refusal { @tell(edit tx, name, refusal.advice) }
 }
 

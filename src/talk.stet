@@ -3,14 +3,14 @@ import net
 import shared_state
 import tasks
 import server/listener
-import ./command { max_name_size }
+import ./command { Command, max_name_size }
 import ./hub { Shared }
 import ./inbox { Inbox }
 import ./lines { LineSplitter, max_line_size }
 import ./surgery
 
 const full_notice = "The surgery is full. Try again later.\n"
-const overflow_notice = "Slow down. Your lines are being dropped.\n"
+const overflow_notice = "Slow down. Your lines are being dropped."
 
 // Other tasks can run between reads, so small ones keep a flood from stalling the team.
 const bytes_per_turn = 1024
@@ -35,19 +35,38 @@ pub fn handle_connection(edit connection: listener.Connection) {
   connection.send("THE MANTICORE'S DENTIST\nWhat's your name?\n")
   player = admit(edit connection) else return connection.send(full_notice)
   connection.idle_timeout = forever  // A player may only listen. TCP keepalive drops a dead one.
-  var input = Input { splitter: LineSplitter(), inbox: Inbox(Clock.monotonic()) }
-  loop {
-    output = shared_state.change(Shared, (state, _) => state.take_output(player.name))
-    connection.send(output.text)
-    connection.flush()
-    if output.is_last or (input.has_ended and input.inbox.is_empty()) { return }
+  connection.flush()
 
+  // Each direction has its own task, so a player who is slow to read can still get `out`.
+  socket = connection.socket
+  _ = tasks.all(
+    () => obey_lines(edit connection, player.name),
+    () => send_news(socket, player.name),
+  )
+}
+
+// Sends what's put in the player's outbox, up to its last message.
+fn send_news(socket: net.Conn, name: Str) {
+  while hub.output_for(name).wait_until(forever, () => has_news(name)) {
+    output = shared_state.change(Shared, (state, _) => state.take_output(name))
+    (outcome, _) = net.write_counted(socket, output.text, options.write_timeout)
+    if outcome is not :sent { fail listener.EndReason.aborted }
+    if output.is_last { return }
+  }
+}
+
+// Obeys the player's lines until they quit, run out of lines or are dropped.
+fn obey_lines(edit connection: listener.Connection, name: Str) {
+  // It never writes, since that could wait for the player to read.
+  claim listener.Connection.send never called
+
+  var input = Input { splitter: LineSplitter(), inbox: Inbox(Clock.monotonic()) }
+  while not is_going(name) {
     connection.mark_idle()
     if listener.is_draining() { fail listener.EndReason.draining }
-    input.wait(edit connection, player.name)
-    for order in input.inbox.take_due(Clock.monotonic()) {
-      shared_state.change(Shared, (state, tx) => state.handle(edit tx, player.name, order))
-    }
+    input.wait(edit connection, name)
+    for order in input.inbox.take_due(Clock.monotonic()) { handle(name, order) }
+    if input.has_ended and input.inbox.is_empty() { handle(name, :quit) }
   }
 }
 
@@ -59,24 +78,24 @@ data Input {
   has_ended: Bool = false,       // A client that has finished sending may still be listening.
 }
 
-// Waits for input, news or the next command's turn, and reads whatever has arrived.
+// Waits for input or the next command's turn, and reads whatever has arrived.
 fn Input.wait(edit self, edit connection: listener.Connection, name: Str) {
   timeout = @inbox.time_until_next(Clock.monotonic())
   if @has_ended {
-    _ = connection.wait_for(hub.output_for(name), timeout, () => has_news(name))
+    _ = connection.wait_for(hub.output_for(name), timeout, () => is_going(name))
     return
   }
 
   _ = connection.wait_for_input_or(
     hub.output_for(name),
     timeout,
-    () => has_news(name),
+    () => is_going(name),
   ) catch :closed {
     @has_ended = true
   }
 
   if connection.buffered_size() == 0 { return }
-  if @accept(connection.read_some(bytes_per_turn)) { connection.send(overflow_notice) }
+  if @accept(connection.read_some(bytes_per_turn)) { handle(name, :mistake(overflow_notice)) }
 }
 
 // Returns whether these bytes made the inbox start to overflow.
@@ -91,6 +110,12 @@ fn Input.accept(edit self, bytes: [u8]) -> Bool {
 
   @is_overflowing and not was_overflowing
 }
+
+fn handle(name: Str, order: Command) {
+  shared_state.change(Shared, (state, tx) => state.handle(edit tx, name, order))
+}
+
+fn is_going(name: Str) -> Bool { shared_state.read(Shared, state => state.is_going(name)) }
 
 fn has_news(name: Str) -> Bool { shared_state.read(Shared, state => state.has_output(name)) }
 
