@@ -88,6 +88,24 @@ test "a flood of lines is slowed down, and none is lost" with scenarios {
   })
 }
 
+// Joins, sends these lines, and stays until the server hangs up.
+fn drop_in(name: Str, lines: Str) {
+  visitor = net.connect("127.0.0.1", 8090)
+  visitor.add("{name}\n{lines}")
+  Net.shutdown(visitor)
+  while visitor.next() is not none {}
+}
+
+test "reconnecting doesn't earn a new burst of lines" with scenarios {
+  with_server(() => {
+    join(["bob"])
+    start = Clock.monotonic()
+    for _ in 0..5 { drop_in("eve", "say x\n".repeat(20)) }
+    expect Clock.monotonic() - start >= 16s
+    expect receive("bob").count("eve says: x") == 100
+  })
+}
+
 test "a player who stops reading is dropped, and holds nobody up" with scenarios {
   with_server(() => {
     join(["ann", "bob"])
