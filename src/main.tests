@@ -106,6 +106,29 @@ test "reconnecting doesn't earn a new burst of lines" with scenarios {
   })
 }
 
+type Alias = eve | mallory | trudy
+type Chatter = Int where 0 <= it <= 25
+type Visits = List<(Alias, Chatter)> where it.size <= 20
+
+test "however two clients come and go, the team hears no more than two players' pace" (
+  visits: Visits,
+) with scenarios {
+  with_server(() => {
+    join(["bob"])
+    start = Clock.monotonic()
+    _ = tasks.map(["a", "b"], client => {
+      for (alias, lines) in visits { drop_in("{alias.name}{client}", "say x\n".repeat(lines)) }
+      for _ in 0..25 { drop_in(client, "") }
+    })
+
+    allowed = 2 * (20 + (Clock.monotonic() - start).ms() / 200)
+    heard = receive("bob")
+    expect heard.count("joins the team") == 2 * (visits.size + 25)
+    expect heard.count("says: x") == 2 * visits.sum(visit => visit.1)
+    expect heard.count("joins the team") + heard.count("says: x") <= allowed
+  })
+}
+
 test "a player who stops reading is dropped, and holds nobody up" with scenarios {
   with_server(() => {
     join(["ann", "bob"])
