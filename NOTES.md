@@ -25,8 +25,9 @@
 - A name is 1 to 16 letters, shown in lower case, and has to be given within a minute.
 - A team has at most 100 players. Someone who disconnects is gone at once, even from inside.
 - A line is at most 400 bytes. A longer one is refused, or at the name prompt, ends the connection.
-- After a burst of 20 lines, a player's lines are taken at 5 a second. A player who stops reading is
-  dropped.
+- After a burst of 20 lines, a player's lines are taken at 5 a second. Joining counts as a line, and
+  whoever takes the place of someone who has just left gets only what remains of their burst.
+- A player who stops reading is dropped. One who finishes sending quits once their lines are obeyed.
 - `out` overtakes a player's waiting lines if they've tried to climb in since their last `out`. It
   cancels any `climb` that it overtakes, and the other lines keep their order.
 - The beast holds still for 40 to 70 seconds. Its throat then bobs for 12, it warns for 12, and its

@@ -9,7 +9,6 @@ import ./surgery { Surgery }
 import ./views
 
 const help: Str = embed "help.txt"
-const max_players = 100
 const output_added = tasks.Notify.new()
 
 // A player who falls further behind than this is disconnected. It has to hold a whole burst of the
@@ -23,7 +22,7 @@ fn Outbox.visit_tables(edit self, edit visitor: Visitor) { @messages.visit(edit 
 
 pub data Output { text: Text, is_last: Bool }
 
-pub type JoinRefusal = name_taken | full
+pub data NameTaken {}
 
 pub shared port Shared = SharedState<Hub>
 
@@ -38,8 +37,7 @@ pub fn new(seed: u64) -> SharedState<Hub> {
 }
 
 pub fn Hub.join(edit self, edit tx: Tx, name: Str) {
-  if @outboxes.has(name) { fail JoinRefusal.name_taken }
-  if @outboxes.size() >= max_players { fail JoinRefusal.full }
+  if @outboxes.has(name) { fail NameTaken {} }
   @outboxes.put(name, Outbox {})
   @announce(edit tx, @surgery.join(name))
 }

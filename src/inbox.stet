@@ -3,14 +3,14 @@ import rate_limit { Bucket, BucketLimit }
 import ./command { Command }
 
 // Faster than anyone types, but too slow to bury a warning or overflow the others' outboxes.
-const pace = BucketLimit { n: 5, per: 1s, burst: 20 }
+pub const pace = BucketLimit { n: 5, per: 1s, burst: 20 }
 
 // We have to keep reading in case an `out` comes, so beyond this we drop commands.
 const max_waiting = 1000
 
 pub type Inbox {
   waiting: List<Command> = [],
-  allowance: Bucket,
+  pub readonly allowance: Bucket,
 
   // Whether a `climb` has been taken since the last `out`. If not, another `out` would change
   // nothing, so it waits its turn, and can't be used to flood the team.
@@ -18,7 +18,7 @@ pub type Inbox {
 }
   claim @waiting.size <= max_waiting
 
-pub fn Inbox.new(now: MonotonicTime) -> Inbox { Inbox { allowance: Bucket.full(pace, now) } }
+pub fn Inbox.new(allowance: Bucket) -> Inbox { Inbox { allowance } }
 
 pub fn Inbox.is_empty(self) -> Bool { @waiting.is_empty() }
 

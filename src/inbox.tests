@@ -6,7 +6,7 @@ fn chat(lines: Size) -> List<Command> { List.filled_by(lines, number => Command.
 // Pastes these all at once, and returns each command that's obeyed, with how long it waited.
 fn paste(orders: [Command]) -> List<(Command, Duration)> {
   start = Clock.monotonic()
-  var inbox = Inbox(start), now = start, obeyed = List<(Command, Duration)>()
+  var inbox = Inbox(Bucket.full(pace, start)), now = start, obeyed = List<(Command, Duration)>()
   for order in orders { _ = inbox.add(order) }
   while not inbox.is_empty() {
     now += inbox.time_until_next(now)

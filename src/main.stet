@@ -5,6 +5,7 @@ import shared_state
 import tasks
 import server/listener
 import ./hub { Shared }
+import ./seats { Seats }
 import ./talk
 
 data Options is cli.Cli {
@@ -15,7 +16,8 @@ data Options is cli.Cli {
 // The exit code is 2 for a bad option, and 1 for any other failure.
 fn main() {
   Options { listen: address, seed } = cli.read<Options>("manticore")
-  with Shared = hub.new(seed else Random.bytes(8).load_le64(0)) {
+  with Shared = hub.new(seed else Random.bytes(8).load_le64(0)),
+      Seats = seats.new(Clock.monotonic()) {
     has_listened = listener.serve(
       address.host,
       address.port,

@@ -5,8 +5,9 @@ import tasks
 import server/listener
 import ./command { Command, max_name_size }
 import ./hub { Shared }
-import ./inbox { Inbox }
+import ./inbox { Inbox, pace }
 import ./lines { LineSplitter, max_line_size }
+import ./seats { Seat, Seats }
 import ./surgery
 
 const full_notice = "The surgery is full. Try again later.\n"
@@ -22,7 +23,7 @@ pub const options: listener.Options = listener.Options {
 }
 
 // However the connection ends, its Player is dropped, which takes them off the team.
-unique type Player { name: Text } cleanup leave(name)
+unique type Player { name: Text, seat: Seat } cleanup leave(name)
 
 fn leave(name: Str) {
   shared_state.change(Shared, (state, tx) => state.leave(edit tx, name))
@@ -40,7 +41,7 @@ pub fn handle_connection(edit connection: listener.Connection) {
   // Each direction has its own task, so a player who is slow to read can still get `out`.
   socket = connection.socket
   _ = tasks.all(
-    () => obey_lines(edit connection, player.name),
+    () => obey_lines(edit connection, player.name, player.seat),
     () => send_news(socket, player.name),
   )
 }
@@ -56,16 +57,17 @@ fn send_news(socket: net.Conn, name: Str) {
 }
 
 // Obeys the player's lines until they quit, run out of lines or are dropped.
-fn obey_lines(edit connection: listener.Connection, name: Str) {
+fn obey_lines(edit connection: listener.Connection, name: Str, seat: Seat) {
   // It never writes, since that could wait for the player to read.
   claim listener.Connection.send never called
 
-  var input = Input { splitter: LineSplitter(), inbox: Inbox(Clock.monotonic()) }
+  var input = Input { splitter: LineSplitter(), inbox: Inbox(Seats.allowance(seat.number)) }
   while not is_going(name) {
     connection.mark_idle()
     if listener.is_draining() { fail listener.EndReason.draining }
     input.wait(edit connection, name)
     for order in input.inbox.take_due(Clock.monotonic()) { handle(name, order) }
+    Seats.set_allowance(seat.number, input.inbox.allowance)
     if input.has_ended and input.inbox.is_empty() { handle(name, :quit) }
   }
 }
@@ -128,14 +130,25 @@ fn admit(edit connection: listener.Connection) -> Player? {
       continue
     }
 
-    shared_state.change(Shared, (state, tx) => state.join(edit tx, name)) catch refusal {
-      if refusal is :full { return none }
+    seat = try Seats.take_free()
+    wait_to_join(seat)
+    shared_state.change(Shared, (state, tx) => state.join(edit tx, name)) catch hub.NameTaken(_) {
       connection.send("That name is taken. Try another.\n")
       continue
     }
 
-    return Player { name }
+    return Player { name, seat }
   }
+}
+
+// The whole team hears of a newcomer, so joining takes its turn as a line does.
+fn wait_to_join(seat: Seat) {
+  var allowance = Seats.allowance(seat.number)
+  while allowance.try_take(pace, Clock.monotonic()) is :wait(delay) {
+    if tasks.sleep(delay) is not :woke { fail listener.EndReason.aborted }
+  }
+
+  Seats.set_allowance(seat.number, allowance)
 }
 
 pub fn send_goodbye(socket: net.Conn, reason: listener.EndReason) {
