@@ -59,6 +59,17 @@ test "a name is free again once its player has quit or dropped" with scenarios {
   })
 }
 
+test "bad names don't extend the minute for giving one" with scenarios {
+  with_server(() => {
+    for _ in 0..2 {
+      expect send("lurker", "?").ends_with("What's yours?\n")
+      wait(40s)
+    }
+
+    expect write_bytes("lurker", "", 200ms).is_closed()
+  })
+}
+
 test "nothing that follows `quit` is obeyed" with scenarios {
   with_server(() => {
     join(["ann", "bob"])
