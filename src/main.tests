@@ -70,6 +70,28 @@ test "bad names don't extend the minute for giving one" with scenarios {
   })
 }
 
+table Stall | text: Str {
+  silence   | ""
+  one_byte  | "?"
+  bad_name  | "?\n"
+  used_name | "?\nbob\n"
+}
+
+test "whatever a client sends in place of a name, it gets just a minute" (stalls: [Stall; 5])
+    with scenarios {
+  with_server(() => {
+    join(["bob"])
+    for stall in stalls {
+      expect not write_bytes("lurker", stall.text, 200ms).is_closed()
+      wait(11s)
+    }
+
+    expect not write_bytes("lurker", "", 200ms).is_closed()
+    expect write_bytes("lurker", "", 5s).is_closed()
+    expect send("bob", "say still here") == "bob says: still here\n"
+  })
+}
+
 test "nothing that follows `quit` is obeyed" with scenarios {
   with_server(() => {
     join(["ann", "bob"])
