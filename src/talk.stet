@@ -10,6 +10,7 @@ import ./lines { LineSplitter, max_line_size }
 import ./seats { Seat, Seats }
 import ./surgery
 
+const time_to_join = 1m
 const full_notice = "The surgery is full. Try again later.\n"
 const overflow_notice = "Slow down. Your lines are being dropped."
 
@@ -34,7 +35,8 @@ pub fn handle_connection(edit connection: listener.Connection) {
   claim surgery.Surgery.tick never called
 
   connection.send("THE MANTICORE'S DENTIST\nWhat's your name?\n")
-  player = admit(edit connection) else return connection.send(full_notice)
+  player = tasks.limit_waits(time_to_join, () => admit(edit connection))
+    else return connection.send(full_notice)
   connection.idle_timeout = forever  // A player may only listen. TCP keepalive drops a dead one.
   connection.flush()
 
