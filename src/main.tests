@@ -341,6 +341,22 @@ test "however much is unread either way, `out` begins at once, and the news isn'
   })
 }
 
+// Visitors say more than an outbox holds, in less time than a write may wait.
+fn talk_a_megabyte() {
+  _ = tasks.map_index(15, i => drop_in("v".repeat(i + 1), "say {"a".repeat(396)}\n".repeat(200)))
+}
+
+test "a player who is dropped for falling behind isn't left in the mouth" with scenarios {
+  set_time_limit(120s)
+  with_server(() => {
+    ann = send_ann_in_unread(0)
+    close("bob")
+    talk_a_megabyte()
+    expect send("cat", "cat").contains("Team: cat outside.")
+    Net.close(ann)
+  })
+}
+
 test "a player who drops while their lines are waiting soon leaves the team" with scenarios {
   with_server(() => {
     join(["ann", "bob"])
