@@ -357,6 +357,27 @@ test "a player who is dropped for falling behind isn't left in the mouth" with s
   })
 }
 
+type Exit = quits | finishes_sending | disconnects
+
+test "however a player goes, and whatever they haven't read, they're gone at once" (
+  pages: Pages,
+  exit: Exit,
+) with scenarios {
+  with_server(() => {
+    ann = send_ann_in_unread(pages)
+    _ = receive("bob")
+    match exit {
+      :quits => ann.add("quit\n")
+      :finishes_sending => Net.shutdown(ann)
+      :disconnects => Net.close(ann)
+    }
+
+    expect receive("bob") == "ann has gone home.\n"
+    wait(2m)
+    expect not receive("bob").contains("ann ")
+  })
+}
+
 test "a player who drops while their lines are waiting soon leaves the team" with scenarios {
   with_server(() => {
     join(["ann", "bob"])
