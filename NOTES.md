@@ -23,7 +23,8 @@
 ## Other rules
 - Anyone may take either side, call the next manticore or dismiss this one.
 - A name is 1 to 16 letters, shown in lower case, and has to be given within a minute.
-- A team has at most 100 players. Someone who disconnects is gone at once, even from inside.
+- A team has at most 100 players. Someone who quits, disconnects or is dropped is gone at once, even
+  from inside. Their name and place are free once their connection has ended.
 - A line is at most 400 bytes. A longer one is refused, or at the name prompt, ends the connection.
 - After a burst of 20 lines, a player's lines are taken at 5 a second. Joining counts as a line, and
   whoever takes the place of someone who has just left gets only what remains of their burst.

@@ -42,9 +42,14 @@ pub fn Hub.join(edit self, edit tx: Tx, name: Str) {
   @announce(edit tx, @surgery.join(name))
 }
 
-pub fn Hub.leave(edit self, edit tx: Tx, name: Str) {
+// Their outbox stays, and keeps their name taken, since its last messages may be slow to send.
+pub fn Hub.leave_team(edit self, edit tx: Tx, name: Str) {
+  if @surgery.team.any(dentist => dentist.name == name) { @announce(edit tx, @surgery.leave(name)) }
+}
+
+pub fn Hub.disconnect(edit self, edit tx: Tx, name: Str) {
+  @leave_team(edit tx, name)
   @outboxes.remove(name)
-  @announce(edit tx, @surgery.leave(name))
 }
 
 pub fn Hub.tick(edit self, edit tx: Tx) {

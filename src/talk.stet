@@ -24,10 +24,10 @@ pub const options: listener.Options = listener.Options {
 }
 
 // However the connection ends, its Player is dropped, which takes them off the team.
-unique type Player { name: Text, seat: Seat } cleanup leave(name)
+unique type Player { name: Text, seat: Seat } cleanup disconnect(name)
 
-fn leave(name: Str) {
-  shared_state.change(Shared, (state, tx) => state.leave(edit tx, name))
+fn disconnect(name: Str) {
+  shared_state.change(Shared, (state, tx) => state.disconnect(edit tx, name))
 }
 
 pub fn handle_connection(edit connection: listener.Connection) {
@@ -72,6 +72,9 @@ fn obey_lines(edit connection: listener.Connection, name: Str, seat: Seat) {
     Seats.set_allowance(seat.number, input.inbox.allowance)
     if input.has_ended and input.inbox.is_empty() { handle(name, :quit) }
   }
+
+  // They can't climb out any more, so they mustn't be left in the mouth.
+  shared_state.change(Shared, (state, tx) => state.leave_team(edit tx, name))
 }
 
 // What a player has sent. It's read as soon as it arrives, so that nothing hides an `out`.
