@@ -49,8 +49,8 @@ that follow. They don't cover the text on either side of that, or a call that pa
   clock. Nothing that a player sends makes that clock tick.
 - The countdown that a colleague calls is never cut short, even if the manticore gets up to leave.
 - Once its patience has run out, it gets up to leave on the next tick, and can't be soothed back.
-- Climbing out takes at most 6 ticks, no other player's command can hinder it, and whoever is out in
-  time isn't caught.
+- Climbing out takes at most 6 ticks, no command but the player's own `climb` can hinder it, and
+  whoever is out in time isn't caught.
 - Once the server has read the `out` of a player who has climbed in, pacing doesn't delay it,
   however many of their lines are waiting.
 

@@ -101,6 +101,7 @@ pub fn Surgery.join(edit self, name: Str) -> List<Event> {
 pub fn Surgery.leave(edit self, name: Str) -> List<Event> {
   claim @visit == old @visit
   claim every was in old @team { was.name == name or @team.has(was) }
+  claim every dentist in @team { dentist.name != name }
 
   @team.retain(dentist => dentist.name != name)
   [:left(name)]
@@ -120,6 +121,15 @@ pub fn Surgery.act(edit self, name: Str, action: Action) -> List<Event> {
 
   // Nothing keeps a player from climbing out.
   claim if action == :climb_out { @team[(old self).seat_of(name)].is_out_within(max_depth) }
+
+  // Only their own `climb` turns them back, so a line that `out` overtook can't.
+  claim if action is not :climb(_) {
+    every seat, was in old @team {
+      every seconds: Int {
+        if was.is_out_within(seconds) { @team[seat].is_out_within(seconds) }
+      }
+    }
+  }
 
   // `numb` and `wake` do just what they say. No other command changes the mouth, nor does a
   // refusal.

@@ -76,6 +76,13 @@ test "tools need free hands in the right row" {
   expect surgery.act("ann", :attend(each(event.Care.tap(0), event.Care.numb(:red)))) fails :busy
 }
 
+test "someone who is climbing out can't start a treatment" {
+  var surgery = sample_surgery()
+  send_in(edit surgery, "ann", :c)
+  _ = surgery.act("ann", :climb_out)
+  expect surgery.act("ann", :treat(trouble("c1", each(mouth.Ailment.all)))) fails :busy
+}
+
 test "filing takes 4 seconds and filling 8, and only then does that one tooth change" {
   (ailment, seconds) = each((mouth.Ailment.pressure, 4), (mouth.Ailment.cavity, 8))
   var surgery = sample_surgery(), expected = sample_mouth()
