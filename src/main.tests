@@ -451,6 +451,16 @@ test "a tap is felt where the ache is, and the chart shows what was typed" with 
   }, seed: 7)
 }
 
+test "only those outside are shown a pain stopping and coming back" with scenarios {
+  with_server(() => {
+    send_ann_to_the_back()
+    expect send("ann", "numb red1").lines().size == 1
+    expect receive("bob").ends_with("With red1 numb, it shrugs: nothing hurts.\n")
+    expect send("ann", "wake red1").lines().size == 1
+    expect receive("bob").ends_with("It points with its tail: a stab at a1, a throb at b8.\n")
+  }, seed: 7)
+}
+
 // Checks what Bob sees against the nerves that Ann has numbed, going only by their names.
 fn check_numbness(mouth: Mouth, numbed: [Nerve]) {
   _ = receive("bob")

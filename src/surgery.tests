@@ -217,6 +217,14 @@ test "treating a live tooth costs far more than numbing it first" {
   expect patience(surgery) == if is_numbed { 96 } else { 87 }
 }
 
+test "closing on the team costs 15 patience, however many are caught" {
+  var surgery = sample_surgery(), careful = sample_surgery()
+  for name in ["ann", "bob"].first_items(each(1, 2)) { _ = surgery.act(name, :climb(:a)) }
+  expect wait(edit surgery, 67).last() == :opened
+  _ = wait(edit careful, 67)
+  expect patience(surgery) == patience(careful) - 15
+}
+
 test "a manticore that's fed up still gives the whole warning" {
   var surgery = sample_surgery()
   send_in(edit surgery, "ann", :a)
