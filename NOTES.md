@@ -8,6 +8,12 @@
 - **What if someone ignores the warning?** The jaws close anyway, and the beast spits them out.
 - **May a flood of lines be lost?** Only beyond 1,000 that are waiting their turn, and the player is
   told. The server has to keep reading, or an `out` behind the flood would come too late.
+- **May one person hold many places?** Yes, all 100, since a real team may share one address. Each
+  open connection has its own pace, so they can shut others out, or talk as much as a full team. The
+  alternative is a limit for each address, or a password.
+- **Should the warning overtake a player's unread news?** Here it doesn't, and no talk is skipped. A
+  full team can send each player 200 KB a second, so someone on a slower link may be warned late, or
+  dropped. The alternative is to skip talk for whoever has fallen behind.
 - **How many teams share a server?** One. Everyone who connects works on the same manticore, and
   nothing is saved when the server stops.
 

@@ -68,8 +68,8 @@ that follow. They don't cover the text on either side of that, or a call that pa
   their `out` is read and passed to the game, even behind a flood or while their news is unread.
   A slow network eats into the six seconds to spare, and the warning comes after any news that a
   player has yet to read.
-- Which command a line means, all of the wording, who is told what, and the pace of lines, which
-  reconnecting doesn't get around.
+- Which command a line means, all of the wording, who is told what, and the pace of lines.
+- Joining and leaving: the minute for a name, the 100 places, and that each place keeps its pace.
 - Where the pressure threshold lies, which teeth a tap jars, how new mouths are made, and what
   costs or restores patience.
 - When a tap or a treatment is allowed, and how long a treatment takes.
