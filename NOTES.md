@@ -1,21 +1,7 @@
 # Notes
 
 ## Open questions
-- **Can a numb tooth still seem to ache?** Here, yes. A silenced tooth sends no pain of its own, but
-  the ache of a live tooth may still be felt in it. That is how numbing tells the two apart.
-- **What if the colleague outside gives no warning, or there is none?** The beast always rumbles a
-  warning of its own. A colleague's comes earlier, and spares its patience.
-- **What if someone ignores the warning?** The jaws close anyway, and the beast spits them out.
-- **May a flood of lines be lost?** Only beyond 1,000 that are waiting their turn, and the player is
-  told. The server has to keep reading, or an `out` behind the flood would come too late.
-- **May one person hold many places?** Yes, all 100, since a real team may share one address. Each
-  open connection has its own pace, so they can shut others out, or talk as much as a full team. The
-  alternative is a limit for each address, or a password.
-- **Should the warning overtake a player's unread news?** Here it doesn't, and no talk is skipped. A
-  full team can send each player 200 KB a second, so someone on a slower link may be warned late, or
-  dropped. The alternative is to skip talk for whoever has fallen behind.
-- **How many teams share a server?** One. Everyone who connects works on the same manticore, and
-  nothing is saved when the server stops.
+None. The owner has settled the seven that were here, and their answers are under "Other rules".
 
 ## Rules that must always hold
 1. Numbing a nerve silences exactly the teeth on its branches.
@@ -25,8 +11,22 @@
 5. Whatever we've done to a mouth, its troubles can still be treated.
 6. The chart tells the truth: it has every trouble and every guess, and calls a guess right only if
    the trouble was real.
+7. The takings are exactly the bonus plus one bill for each visit, as its chart says.
+8. A mouth changes only in the chair.
+9. Closing time never shortens a warning.
 
 ## Other rules
+### Settled by the owner
+- A numb tooth sends no pain of its own, but the ache of a live tooth may still be felt in it.
+- The beast always rumbles a warning of its own. A colleague's comes earlier, and spares its patience.
+- If someone ignores the warning, the jaws close anyway, and the beast spits them out.
+- A player's lines are lost only beyond 1,000 that are waiting their turn, and the player is told.
+- One person may hold all 100 places, each with its own pace.
+- The warning doesn't overtake a player's unread news, and no talk is skipped. So someone on a slow
+  link may be warned late, or dropped.
+- A server has one team, and nothing is saved when it stops.
+
+### The team and the chair
 - Anyone may take either side, call the next manticore or dismiss this one.
 - A name is 1 to 16 letters, shown in lower case, and has to be given within a minute.
 - A team has at most 100 players. Someone who quits, disconnects or is dropped is gone at once, even
@@ -36,7 +36,7 @@
   whoever takes the place of someone who has just left gets only what remains of their burst.
 - A player who stops reading is dropped. One who finishes sending quits once their lines are obeyed.
 - `out` overtakes a player's waiting lines if they've tried to climb in since their last `out`. It
-  cancels any `climb` that it overtakes, and the other lines keep their order.
+  cancels any `climb` or `mind` that it overtakes, and the other lines keep their order.
 - The beast holds still for 40 to 70 seconds. Its throat then bobs for 12, it warns for 12, and its
   jaws stay shut for 3. From the warning until they open, the only new climb allowed is `out`.
 - A beast that gets up to leave starts its 12-second warning at once, unless a colleague has called
@@ -52,4 +52,33 @@
   ends the whim.
 - Guesses are in ink, and a finished treatment counts as one. A guess is right if the tooth had that
   trouble at any time in the visit. Treatments that end in the same second take effect together.
-- Each of the first three cures makes later mouths worse.
+- Outside a day, `next` is unpaid practice, and those patients never return.
+- Every cure counts in the tally, and each of the first three makes later practice mouths worse.
+
+### The working day
+- Anyone may `open` a day when none is running and the chair is empty. Closing time is 900 seconds
+  later, even if everyone disconnects. The day ends once the chair and the waiting room are empty.
+- At closing time, those waiting go home, and the one in the chair gets up as if dismissed. A
+  treatment that ends in second 900 still counts.
+- `close` makes it closing time now, so it leaves no seconds for a bonus. It's refused after that.
+- A day has four manticores, numbered 1 to 4, with different names and patience 100. New ones have
+  the four grades of mouth, mildest first, fees of 20, 30, 40 and 60, and no name from the day before.
+- At every eighth second of the day, each one that's waiting unminded loses 1 patience. At 0 it walks
+  out, and everyone is told. The losses before that show only in the ledger.
+- `next N` calls that one with the patience that it has left, and `next` the lowest number waiting.
+- A player who is outside and not climbing may `mind` one waiting manticore. Several may mind the
+  same one, and minding it again changes nothing.
+- A minder is told only what those inside are told, and can't soothe or `warn`.
+- Minding ends with `out`, an accepted `climb` or `mind`, the player's leaving, or that manticore's
+  leaving the waiting room. Whoever is then free outside is shown the signs at once.
+- A manticore pays as it leaves the chair. Cured, it owes its fee, and in pain, 3 for each trouble
+  that it arrived with and that the team found. Each wrong guess takes off 5, and the result is kept
+  between 0 and its fee. One that never reached the chair pays nothing.
+- If all four are cured, the day earns a bonus of 1 for each whole 10 seconds left when it ends.
+- One that leaves the chair in pain comes back next day under its own number, at half that number's
+  usual fee, with the same name and mouth, nothing numb and a new chart. One that leaves from the
+  waiting room is gone for good, even on a return visit.
+- `chart N` shows that manticore's latest chart, without the bill. It keeps its number until the next
+  day opens.
+- Everyone gets the ledger as a day opens and ends, finally with the bonus and the best takings since
+  the server started. Between days, `day` repeats the last one. It gives away no troubles.
