@@ -1,4 +1,5 @@
 // What players can ask for, why they may be refused, and what can happen.
+import ./day { Number }
 import ./dentist { Job }
 import ./mouth { Complaint, Trouble }
 import ./nerve { Nerve }
@@ -36,6 +37,7 @@ pub table Refusal | advice: Str {
   no_whim         | "It doesn't want fussing over just now. Watch for a sign."
   no_swallow      | "Its throat is still. There's nothing to warn of."
   no_chart        | "No manticore has left a chart yet."
+  not_waiting     | "That manticore isn't in the waiting room. See `day`."
 }
 
 pub type Event =
@@ -62,3 +64,5 @@ pub type Event =
   | caught(who: Text)
   | opened
   | departed(patient: Text)
+  | walked_out(number: Number, patient: Text)
+  | closing_time

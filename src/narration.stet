@@ -52,6 +52,8 @@ fn describe(event: Event) -> Text {
     :caught(who) => "{who} was still inside, and is spat across the room."
     :opened => "The jaws creak open again. Every nerve is rinsed and awake."
     :departed(patient) => "{patient} has left."
+    :walked_out(number, patient) => "Number {number}, {patient}, is sick of waiting, and walks out."
+    :closing_time => "It's closing time. Any manticores that are still here head for home."
   }
 }
 

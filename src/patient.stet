@@ -40,6 +40,14 @@ pub fn next_patient(edit rng: Rng, cures: Int) -> Patient {
   Patient { name, mouth: Mouth { roots, enamel, bite } }
 }
 
+// Makes up a manticore with none of these names. Its mouth is the kind that follows `grade` cures.
+pub fn patient_not_named(edit rng: Rng, grade: Int, taken: [Text]) -> Patient {
+  loop {
+    patient = next_patient(edit rng, grade)
+    if not taken.has(patient.name) { return patient }
+  }
+}
+
 fn shuffled_teeth(edit rng: Rng) -> List<Tooth> {
   var teeth = List<Tooth>()
   for tooth in 0..tooth_count { teeth.push(tooth) }

@@ -1,7 +1,7 @@
 // A manticore's very little patience, what wears it out, and what restores it.
 import random { Rng }
 
-const max_patience = 100
+pub const max_patience = 100
 const patience_per_comfort = 8
 const seconds_per_sigh = 5
 const seconds_per_whim = 25

@@ -1,0 +1,100 @@
+// A working day: its clock, and the four manticores that are booked for it.
+import random { Rng }
+import ./event { Event, Refusal }
+import ./patient { Patient, patient_not_named }
+import ./temper { Patience, max_patience }
+import ./visit { Visit }
+
+const day_seconds = 900
+const seconds_per_fidget = 8
+pub const bookings_per_day = 4
+
+// What players call a manticore by.
+pub type Number = Int where 1 <= it <= bookings_per_day
+
+// Where a manticore is, or how it left. `seen` holds its visit as that ended.
+pub type Place = waiting(patience: Patience) | in_chair | seen(Visit) | walked_out | sent_home
+
+// `patient` is the manticore as it arrived today.
+pub data Booking { number: Number, patient: Patient, place: Place = :waiting(max_patience) }
+
+pub fn Booking.is_waiting(self) -> Bool { @place is :waiting(_) }
+
+pub type Day {
+  pub readonly number: Int,
+  pub readonly bookings: List<Booking>,
+  pub readonly seconds_left: Int = day_seconds,  // This stops once the day is over.
+}
+
+pub fn Day.new(yesterday: Day?, edit rng: Rng) -> Day {
+  // A newcomer doesn't take one of yesterday's names, or it would seem to have come back.
+  var names = yesterday?.bookings.map(booking => booking.patient.name) else []
+  var bookings = List<Booking>()
+  for at in 0..bookings_per_day {
+    patient = patient_not_named(edit rng, at, names)
+    names.push(patient.name)
+    bookings.push(Booking { number: at + 1, patient })
+  }
+
+  Day { number: (yesterday?.number else 0) + 1, bookings }
+}
+
+pub fn Day.booking(self, number: Number) -> read Booking { @bookings[number - 1] }
+
+pub fn Day.is_running(self) -> Bool {
+  @bookings.any(booking => booking.place is :waiting(_) | :in_chair)
+}
+
+pub fn Day.first_waiting(self) -> Number? {
+  @bookings.first_where(booking => booking.is_waiting())?.number
+}
+
+// Moves a manticore to the chair, and returns the visit that begins.
+pub fn Day.call(edit self, number: Number, edit rng: Rng) -> Visit {
+  edit booking = @bookings[number - 1]
+  :waiting(patience) = booking.place else fail Refusal.not_waiting
+  var visit = Visit(booking.patient, edit rng)
+  visit.temper.patience = patience
+  booking.place = :in_chair
+  visit
+}
+
+// Records that the manticore in the chair has left it.
+pub fn Day.discharge(edit self, visit: Visit) {
+  edit booking = @bookings.first_where(booked => booked.place is :in_chair)
+    else panic("during a day, only its own manticores take the chair")
+  booking.place = :seen(visit)
+}
+
+// Makes it closing time.
+pub fn Day.close(edit self) {
+  @seconds_left = 0
+  for edit booking in @bookings {
+    if booking.is_waiting() { booking.place = :sent_home }
+  }
+}
+
+// Lets a second pass in the waiting room.
+pub fn Day.tick(edit self) -> List<Event> {
+  require @seconds_left > 0
+
+  @seconds_left -= 1
+  if @seconds_left == 0 {
+    @close()
+    return [:closing_time]
+  }
+
+  if (day_seconds - @seconds_left) % seconds_per_fidget != 0 { return [] }
+  var events = List<Event>()
+  for edit booking in @bookings {
+    :waiting(patience) = booking.place else continue
+    if patience > 1 {
+      booking.place = :waiting(patience - 1)
+    } else {
+      booking.place = :walked_out
+      events.push(:walked_out(booking.number, booking.patient.name))
+    }
+  }
+
+  events
+}
