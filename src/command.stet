@@ -1,4 +1,5 @@
 // Reads the lines that players type.
+import ./day { Number }
 import ./event { Action }
 import ./lines { max_line_size }
 import ./mouth { Ailment, Trouble }
@@ -14,6 +15,7 @@ pub type Command =
   | look
   | nerves
   | chart
+  | ledger
   | help
   | quit
   | mistake(advice: Text)
@@ -43,7 +45,10 @@ fn parse(line: [u8]) -> Command {
 
   lowered = text.lower_ascii()
   match lowered.words().list() {
+    ["open"] => :act(:open_day)
+    ["close"] => :act(:close_day)
     ["next"] => :act(:call_next)
+    ["next", number] => :act(:call(parse_number(number)))
     ["out"] | ["climb", "out"] => :act(:climb_out)
     ["climb", row] => :act(:climb(parse_row(row)))
     ["tap", tooth] => :act(:attend(:tap(parse_tooth(tooth))))
@@ -58,6 +63,7 @@ fn parse(line: [u8]) -> Command {
     }
     ["dismiss"] => :act(:attend(:dismiss))
     ["chart"] => :chart
+    ["day"] => :ledger
     ["look"] => :look
     ["nerves"] => :nerves
     ["say", _, ..] => :say(text["say".size..].trim())
@@ -70,6 +76,11 @@ fn parse(line: [u8]) -> Command {
     ["soothe", ..] => fail BadCommand { advice: "Soothe it with `sing`, `scratch` or `praise`." }
     else => fail BadCommand { advice: "That isn't a command. Try `help`." }
   }
+}
+
+fn parse_number(word: Str) -> Number {
+  if word.to_int() is some(typed) and Number.of(typed) is some(number) { return number }
+  fail BadCommand { advice: "The manticores are numbered 1 to 4. See `day`." }
 }
 
 fn parse_row(word: Str) -> Row {

@@ -41,6 +41,9 @@ pub fn Day.new(yesterday: Day?, edit rng: Rng) -> Day {
 
 pub fn Day.booking(self, number: Number) -> read Booking { @bookings[number - 1] }
 
+// Whether closing time has come. The day runs on until the chair is empty.
+pub fn Day.is_closed(self) -> Bool { @seconds_left == 0 }
+
 pub fn Day.is_running(self) -> Bool {
   @bookings.any(booking => booking.place is :waiting(_) | :in_chair)
 }
@@ -76,10 +79,9 @@ pub fn Day.close(edit self) {
 
 // Lets a second pass in the waiting room.
 pub fn Day.tick(edit self) -> List<Event> {
-  require @seconds_left > 0
-
+  if @is_closed() { return [] }
   @seconds_left -= 1
-  if @seconds_left == 0 {
+  if @is_closed() {
     @close()
     return [:closing_time]
   }

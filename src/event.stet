@@ -6,7 +6,15 @@ import ./nerve { Nerve }
 import ./temper { Comfort }
 import ./tooth { Row, Tooth }
 
-pub type Action = call_next | climb(Row) | climb_out | treat(Trouble) | attend(Care)
+pub type Action =
+  | open_day
+  | close_day
+  | call_next
+  | call(Number)
+  | climb(Row)
+  | climb_out
+  | treat(Trouble)
+  | attend(Care)
 
 // Something that's done for the manticore in the chair.
 pub type Care =
@@ -19,7 +27,8 @@ pub type Care =
   | dismiss
 
 pub table Refusal | advice: Str {
-  no_patient      | "The chair is empty. Type `next` to call in a manticore."
+  no_patient      | "The chair is empty. Type `open` to start a working day, or `next` to practice."
+  none_called     | "The chair is empty. Type `next` to call in a manticore."
   chair_taken     | "One manticore at a time."
   jaws_closing    | "Not now: the jaws are closing, and the only way to climb is `out`."
   jaws_shut       | "The jaws are shut. Give it a moment."
@@ -37,6 +46,11 @@ pub table Refusal | advice: Str {
   no_whim         | "It doesn't want fussing over just now. Watch for a sign."
   no_swallow      | "Its throat is still. There's nothing to warn of."
   no_chart        | "No manticore has left a chart yet."
+  never_opened    | "No day has been opened yet. Type `open` to start one."
+  no_day          | "No day is running. Type `open` to start one."
+  day_running     | "A day is already running. See `day`."
+  already_closed  | "It's already closing time."
+  practicing      | "A day can't open until the chair is empty."
   not_waiting     | "That manticore isn't in the waiting room. See `day`."
 }
 
@@ -64,5 +78,8 @@ pub type Event =
   | caught(who: Text)
   | opened
   | departed(patient: Text)
+  | day_opened(who: Text)
   | walked_out(number: Number, patient: Text)
+  | closed_early(who: Text)
   | closing_time
+  | day_ended

@@ -78,13 +78,14 @@ fn Hub.obey(edit self, edit tx: Tx, name: Str, order: Command) {
     :say(message) => @announce(edit tx, [:said(name, message)])
     :look => @tell(edit tx, name, views.look(@surgery, @surgery.dentist(name)))
     :nerves => {
-      visit = @surgery.visit else fail Refusal.no_patient
+      visit = @surgery.visit else fail @surgery.empty_chair()
       @tell(edit tx, name, views.nerves(visit.mouth))
     }
     :chart => {
       departed = @surgery.last_visit else fail Refusal.no_chart
       @tell(edit tx, name, views.final_chart(departed))
     }
+    :ledger => @tell(edit tx, name, views.ledger(@surgery))
     :help => @tell(edit tx, name, help.trim_end())
     :mistake(advice) => @tell(edit tx, name, advice)
     :quit => {

@@ -508,6 +508,57 @@ test "however nerves are numbed and woken, players see just the live teeth's pai
   with_server(() => toggle_nerves(nerves))
 }
 
+// Types a line, and returns just what that brings.
+fn ask(player: Str, line: Str) -> Text {
+  _ = receive(player)
+  send(player, line)
+}
+
+test "a day has to be opened, once, and then everyone has its ledger" with scenarios {
+  with_server(() => {
+    join(["ann", "bob"])
+    expect send("ann", "look").contains("The chair is empty. Type `open`")
+    expect send("ann", "day").starts_with("No day has been opened")
+    for line in ["close", "next 2"] { expect send("ann", line).starts_with("No day is running.") }
+
+    opening = send("ann", "open")
+    ledger = send("ann", "day")
+    expect receive("bob") == opening and opening.contains("--- Day 1: 900 seconds left ---")
+    expect opening.count("waiting, patience 100\n") == 4
+      and opening.lines()[2..] == ledger.lines()[1..]
+    expect send("ann", "open") == "A day is already running. See `day`.\n"
+    expect send("ann", "next 5").starts_with("The manticores are numbered 1 to 4.")
+    expect send("ann", "nerves") == "The chair is empty. Type `next` to call in a manticore.\n"
+  })
+}
+
+test "a day runs on with nobody there, and its ledger then stays as it ended" with scenarios {
+  with_server(() => {
+    drop_in("eve", "open\n")
+    wait(1000s, jumps: 1000)  // Longer jumps would be stalls, which the game never makes up.
+    join(["ann"])
+    ledger = send("ann", "day")
+    expect ledger.contains("Day 1: 100 seconds left") and ledger.count("walked out") == 4
+    _ = send("ann", "next\ndismiss")
+    _ = await_text("ann", "has left")
+    expect send("ann", "day") == ledger
+  })
+}
+
+test "of those who open, call and close at once, one does each" with scenarios {
+  with_server(() => {
+    team: List<Str> = ["ann", "bob", "cat"]
+    join(team + ["dan"])
+    simulate(only: [], () => {
+      for line in ["open", "next", "close"] { _ = tasks.map(team, player => send(player, line)) }
+    })
+
+    heard = await_text("dan", "The day is over.")
+    for news in ["opens up", "pads in", "calls closing time"] { expect heard.count(news) == 1 }
+    expect heard.count("went home") == 3
+  })
+}
+
 // The rest of this file is a team that plays from nothing but the text that it's sent. Ann works
 // inside, while Bob watches the manticore.
 

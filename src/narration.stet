@@ -52,8 +52,11 @@ fn describe(event: Event) -> Text {
     :caught(who) => "{who} was still inside, and is spat across the room."
     :opened => "The jaws creak open again. Every nerve is rinsed and awake."
     :departed(patient) => "{patient} has left."
+    :day_opened(who) => "{who} opens up. Type `next` to call in a manticore."
     :walked_out(number, patient) => "Number {number}, {patient}, is sick of waiting, and walks out."
-    :closing_time => "It's closing time. Any manticores that are still here head for home."
+    :closed_early(who) => "{who} calls closing time. Any still waiting go home."
+    :closing_time => "It's closing time. Any still waiting go home."
+    :day_ended => "The day is over. Type `open` to start another."
   }
 }
 
@@ -107,6 +110,8 @@ fn follow_up(event: Event, surgery: Surgery, listener: Dentist) -> List<Text> {
     tally = surgery.cures.with_noun("manticore", "manticores")
     return [views.final_chart(departed), "{tally} cured so far. Type `next` when you're ready."]
   }
+
+  if event is :day_opened(_) | :day_ended { return [views.ledger(surgery)] }
 
   visit = surgery.visit else return []
   match event {

@@ -1,6 +1,7 @@
 // The whole game: a team, and the manticores that it sees. Time passes only by `tick`, and each
 // change returns the events that it caused.
 import random { Rng }
+import ./day { Day, Number }
 import ./dentist { Dentist, Depth, depth_of, max_depth }
 import ./event { Action, Event, Refusal }
 import ./jaws { Jaws }
@@ -14,6 +15,7 @@ pub type Surgery {
   pub readonly visit: Visit? = none,
   pub readonly last_visit: Visit? = none,
   pub readonly cures: Int = 0,
+  pub readonly day: Day? = none,  // The day that's running, or else the last one.
   rng: Rng,
 }
   // Whatever happens, the jaws only shut at the end of a whole warning.
@@ -113,6 +115,13 @@ fn Surgery.seat_of(self, name: Str) -> Size {
 
 pub fn Surgery.dentist(self, name: Str) -> read Dentist { @team[@seat_of(name)] }
 
+pub fn Surgery.is_day_running(self) -> Bool { @day is some(today) and today.is_running() }
+
+// What to tell someone who finds the chair empty.
+pub fn Surgery.empty_chair(self) -> Refusal {
+  if @is_day_running() { :none_called } else { :no_patient }
+}
+
 pub fn Surgery.act(edit self, name: Str, action: Action) -> List<Event> {
   // No command hurries the jaws, or gets in another player's way.
   claim if old @visit is not none { @jaws() == (old self).jaws() }
@@ -177,27 +186,59 @@ pub fn Surgery.act(edit self, name: Str, action: Action) -> List<Event> {
 
   seat = @seat_of(name)
   match action {
-    :call_next => @call_next()
+    :open_day => @open_day(name)
+    :close_day => @close_day(name)
+    :call_next => if @day?.first_waiting() is some(number) { @call(number) } else { @practice() }
+    :call(number) => @call(number)
     :climb_out => climb(edit @team[seat], 0)
     :climb(row) => {
-      visit = @visit else fail Refusal.no_patient
+      visit = @visit else fail @empty_chair()
       if visit.jaws.phase == :closing { fail Refusal.jaws_closing }
       if visit.jaws.phase == :shut { fail Refusal.jaws_shut }
       climb(edit @team[seat], depth_of(row))
     }
     :treat(suspect) => {
-      edit visit = @visit else fail Refusal.no_patient
+      edit visit = @visit else fail @empty_chair()
       if @team.any(dentist => dentist.is_treating(suspect.tooth)) { fail Refusal.tooth_taken }
       visit.begin_treatment(edit @team[seat], suspect)
     }
     :attend(care) => {
-      edit visit = @visit else fail Refusal.no_patient
+      edit visit = @visit else fail @empty_chair()
       visit.attend(@team[seat], care)
     }
   }
 }
 
-fn Surgery.call_next(edit self) -> List<Event> {
+fn Surgery.open_day(edit self, name: Str) -> List<Event> {
+  if @is_day_running() { fail Refusal.day_running }
+  if @visit is not none { fail Refusal.practicing }
+  @day = Day(@day, edit @rng)
+  [:day_opened(name)]
+}
+
+fn Surgery.close_day(edit self, name: Str) -> List<Event> {
+  edit today = @day else fail Refusal.no_day
+  if not today.is_running() { fail Refusal.no_day }
+  if today.is_closed() { fail Refusal.already_closed }
+  today.close()
+  [Event.closed_early(name)] + follow_day(today, edit @visit)
+}
+
+// Does what follows from a change to a day that was running.
+fn follow_day(today: Day, edit chair: Visit?) -> List<Event> {
+  if today.is_closed() and edit chair is some(visit) { visit.is_leaving = true }
+  if today.is_running() { [] } else { [:day_ended] }
+}
+
+fn Surgery.call(edit self, number: Number) -> List<Event> {
+  edit today = @day else fail Refusal.no_day
+  if not today.is_running() { fail Refusal.no_day }
+  if @visit is not none { fail Refusal.chair_taken }
+  @visit = today.call(number, edit @rng)
+  [:arrived(today.booking(number).patient.name)]
+}
+
+fn Surgery.practice(edit self) -> List<Event> {
   if @visit is not none { fail Refusal.chair_taken }
   patient = next_patient(edit @rng, @cures)
   @visit = Visit(patient, edit @rng)
@@ -264,6 +305,18 @@ pub fn Surgery.tick(edit self) -> List<Event> {
       }
   }
 
+  // The chair goes first, so closing time doesn't drop a treatment in its last second.
+  was_running = @is_day_running()
+  var events = @tick_chair()
+  if was_running and edit @day is some(today) {
+    events += today.tick()
+    events += follow_day(today, edit @visit)
+  }
+
+  events
+}
+
+fn Surgery.tick_chair(edit self) -> List<Event> {
   edit visit = @visit else return []
   var events = work(edit @team, edit visit)
   events += visit.tick(edit @rng)
@@ -272,6 +325,7 @@ pub fn Surgery.tick(edit self) -> List<Event> {
   events += spit_out(edit @team)
   if visit.is_leaving {
     events.push(:departed(visit.name))
+    if edit @day is some(today) and today.is_running() { today.discharge(visit) }
     if visit.is_cured() { @cures += 1 }
     @last_visit = @visit.take()
   }

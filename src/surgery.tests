@@ -242,6 +242,34 @@ test "once patience has run out, it's too late to soothe" {
   expect surgery.tick() == [:fed_up, :closing(true)]
 }
 
+// Ann and Bob are outside, at the start of day 1.
+fn opened_surgery() -> Surgery {
+  var surgery = Surgery(7)
+  for name in ["ann", "bob"] { _ = surgery.join(name) }
+  _ = surgery.act("ann", :open_day)
+  surgery
+}
+
+test "whenever `close` comes, the manticore in the chair does just what `dismiss` would have it do" {
+  var closed = opened_surgery()
+  _ = closed.act("ann", :call_next)
+  _ = closed.act("ann", :climb(:c))
+  _ = wait(edit closed, each(0..100))
+  if each(true, false) and in_chair(closed).jaws.phase == :gulping {
+    _ = closed.act("bob", :attend(:warn))
+  }
+
+  var dismissed = copy closed
+  expect closed.act("bob", :close_day) == [:closed_early("bob")]
+  expect closed.act("bob", :close_day) fails :already_closed
+  _ = dismissed.act("bob", :attend(:dismiss))
+  while dismissed.visit is not none {
+    var expected = dismissed.tick()
+    if dismissed.visit is none { expected.push(:day_ended) }
+    expect closed.tick() == expected
+  }
+}
+
 // A player's turn at random. They climb to a tooth's row before they treat it, so that most
 // treatments get under way.
 type Player = ann | bob | cat

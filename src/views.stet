@@ -1,6 +1,7 @@
 // What a player sees when they ask.
 import unicode
 import ./chart { Finding }
+import ./day { Booking }
 import ./dentist { Dentist, Depth, row_at }
 import ./event { Refusal }
 import ./mouth { Complaint, Mouth, Trouble }
@@ -11,7 +12,7 @@ import ./visit { Visit }
 
 pub fn look(surgery: Surgery, viewer: Dentist) -> Text {
   team = "Team: {surgery.team.map(dentist => whereabouts(dentist)).join(", ")}."
-  visit = surgery.visit else return "{team}\n{Refusal.no_patient.advice}"
+  visit = surgery.visit else return "{team}\n{surgery.empty_chair().advice}"
   var lines: List<Text> = [
     "{visit.name} [patience {visit.temper.patience}]",
     rows(visit.mouth),
@@ -109,11 +110,14 @@ pub fn final_chart(visit: Visit) -> Text {
   cells += findings.map(finding => finding_row(visit, finding))
   found = findings.count(finding => finding.verdict == :found)
   imagined = findings.count(finding => finding.verdict == :imagined)
-  outcome = if visit.is_cured() { "cured" } else { "still in pain" }
-  "--- The chart of {visit.name}: {outcome} ---\n"
+  "--- The chart of {visit.name}: {outcome(visit)} ---\n"
     + unicode.format_table(cells, [])
     + "You found {found} of {visit.chart.troubles.size} troubles, "
     + "with {imagined.with_noun("wrong guess", "wrong guesses")}."
+}
+
+fn outcome(visit: Visit) -> Str {
+  if visit.is_cured() { "cured" } else { "still in pain" }
 }
 
 fn finding_row(visit: Visit, finding: Finding) -> List<Text> {
@@ -130,4 +134,28 @@ fn finding_row(visit: Visit, finding: Finding) -> List<Text> {
     tooth_name(visit.mouth.roots[tooth].felt_at),
     if visit.mouth.has(tooth, ailment) { "still hurts" } else { "gone" },
   ]
+}
+
+pub fn ledger(surgery: Surgery) -> Text {
+  today = surgery.day else return Refusal.never_opened.advice
+  cells = today.bookings.map(booking => booking_row(surgery, booking))
+  "--- Day {today.number}: {today.seconds_left.with_noun("second", "seconds")} left ---\n"
+    + unicode.format_table(cells, []).trim_end()
+}
+
+fn booking_row(surgery: Surgery, booking: Booking) -> List<Text> {
+  ["{booking.number}", booking.patient.name, progress(surgery, booking)]
+}
+
+fn progress(surgery: Surgery, booking: Booking) -> Text {
+  match booking.place {
+    :waiting(patience) => "waiting, patience {patience}"
+    :in_chair => {
+      visit = surgery.visit else panic("the day has a manticore in the chair")
+      "in the chair, patience {visit.temper.patience}"
+    }
+    :seen(visit) => "left {outcome(visit)}"
+    :walked_out => "walked out"
+    :sent_home => "went home"
+  }
 }
