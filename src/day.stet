@@ -1,5 +1,6 @@
 // A working day: its clock, and the four manticores that are booked for it.
 import random { Rng }
+import ./bill { Bill }
 import ./event { Event, Refusal }
 import ./patient { Patient, patient_not_named }
 import ./temper { Patience, max_patience }
@@ -7,7 +8,9 @@ import ./visit { Visit }
 
 const day_seconds = 900
 const seconds_per_fidget = 8
-pub const bookings_per_day = 4
+const seconds_per_bonus_gold = 10
+const bookings_per_day = 4
+const usual_fees: [Size; bookings_per_day] = [20, 30, 40, 60]
 
 // What players call a manticore by.
 pub type Number = Int where 1 <= it <= bookings_per_day
@@ -16,14 +19,24 @@ pub type Number = Int where 1 <= it <= bookings_per_day
 pub type Place = waiting(patience: Patience) | in_chair | seen(Visit) | walked_out | sent_home
 
 // `patient` is the manticore as it arrived today.
-pub data Booking { number: Number, patient: Patient, place: Place = :waiting(max_patience) }
+pub data Booking {
+  number: Number,
+  patient: Patient,
+  fee: Size,
+  place: Place = :waiting(max_patience),
+}
 
 pub fn Booking.is_waiting(self) -> Bool { @place is :waiting(_) }
+
+pub fn Booking.paid(self) -> Int {
+  if @place is :seen(visit) { Bill(visit, @fee).total() } else { 0 }
+}
 
 pub type Day {
   pub readonly number: Int,
   pub readonly bookings: List<Booking>,
   pub readonly seconds_left: Int = day_seconds,  // This stops once the day is over.
+  earlier_best: Int,
 }
 
 pub fn Day.new(yesterday: Day?, edit rng: Rng) -> Day {
@@ -33,10 +46,14 @@ pub fn Day.new(yesterday: Day?, edit rng: Rng) -> Day {
   for at in 0..bookings_per_day {
     patient = patient_not_named(edit rng, at, names)
     names.push(patient.name)
-    bookings.push(Booking { number: at + 1, patient })
+    bookings.push(Booking { number: at + 1, patient, fee: usual_fees[at] })
   }
 
-  Day { number: (yesterday?.number else 0) + 1, bookings }
+  Day {
+    number: (yesterday?.number else 0) + 1,
+    bookings,
+    earlier_best: yesterday?.best_takings() else 0,
+  }
 }
 
 pub fn Day.booking(self, number: Number) -> read Booking { @bookings[number - 1] }
@@ -47,6 +64,17 @@ pub fn Day.is_closed(self) -> Bool { @seconds_left == 0 }
 pub fn Day.is_running(self) -> Bool {
   @bookings.any(booking => booking.place is :waiting(_) | :in_chair)
 }
+
+// The fourth cure ends the day as it leaves, and so stops the clock.
+pub fn Day.bonus(self) -> Int {
+  are_all_cured = @bookings.all(booking => booking.place is :seen(visit) and visit.is_cured())
+  if are_all_cured { @seconds_left / seconds_per_bonus_gold } else { 0 }
+}
+
+pub fn Day.takings(self) -> Int { @bookings.sum(booking => booking.paid()) + @bonus() }
+
+// The most that this day or any before it has taken.
+pub fn Day.best_takings(self) -> Int { max(@earlier_best, @takings()) }
 
 pub fn Day.first_waiting(self) -> Number? {
   @bookings.first_where(booking => booking.is_waiting())?.number
@@ -62,11 +90,12 @@ pub fn Day.call(edit self, number: Number, edit rng: Rng) -> Visit {
   visit
 }
 
-// Records that the manticore in the chair has left it.
-pub fn Day.discharge(edit self, visit: Visit) {
+// Records that the manticore in the chair has left it, and returns what it pays.
+pub fn Day.discharge(edit self, visit: Visit) -> Bill {
   edit booking = @bookings.first_where(booked => booked.place is :in_chair)
     else panic("during a day, only its own manticores take the chair")
   booking.place = :seen(visit)
+  Bill(visit, booking.fee)
 }
 
 // Makes it closing time.

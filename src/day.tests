@@ -50,6 +50,36 @@ test "after closing time, the day runs until the chair is empty" {
   visit = call(edit day, 2)
   day.close()
   expect places(day) == [:sent_home, :in_chair, :sent_home, :sent_home] and day.is_running()
-  day.discharge(visit)
+  expect day.discharge(visit).total() == 0
   expect day.booking(2).place == :seen(visit) and not day.is_running()
+}
+
+// Calls a manticore, cures it without a mark on its chart, and sends it home.
+fn cure(edit day: Day, number: Number) {
+  var visit = call(edit day, number)
+  while visit.mouth.troubles().first() is some(trouble) { visit.mouth.treat(trouble) }
+  _ = day.discharge(visit)
+}
+
+test "four cures earn 1 for each whole 10 seconds that are left" {
+  (seconds, bonus) = each((610, 29), (611, 28), (620, 28), (621, 27))
+  var day = first_day()
+  for number in 1..=3 { cure(edit day, number) }
+  _ = wait(edit day, seconds)
+  expect day.takings() == 90
+  cure(edit day, 4)
+  expect day.bonus() == bonus and day.takings() == 150 + bonus
+}
+
+test "three cures earn no bonus, however early the fourth goes" {
+  var day = first_day()
+  for number in 1..=3 { cure(edit day, number) }
+  if each(true, false) {
+    _ = wait(edit day, 800)
+  } else {
+    visit = call(edit day, 4)
+    _ = day.discharge(visit)
+  }
+
+  expect not day.is_running() and day.bonus() == 0 and day.takings() == 90
 }

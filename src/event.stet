@@ -1,4 +1,5 @@
 // What players can ask for, why they may be refused, and what can happen.
+import ./bill { Bill }
 import ./day { Number }
 import ./dentist { Job }
 import ./mouth { Complaint, Trouble }
@@ -77,7 +78,7 @@ pub type Event =
   | shut
   | caught(who: Text)
   | opened
-  | departed(patient: Text)
+  | departed(patient: Text, bill: Bill?)  // Practice has no bill.
   | day_opened(who: Text)
   | walked_out(number: Number, patient: Text)
   | closed_early(who: Text)

@@ -3,7 +3,8 @@ import net
 import random
 import tasks
 import server/scenarios { checkpoint, close, send_sigterm, wait, write_bytes, write_bytes_until }
-import ./mouth { Mouth }
+import ./day { Day }
+import ./mouth { Enamel, Mouth, Trouble }
 import ./nerve { Nerve }
 import ./patient { next_patient }
 import ./tooth { tooth_name }
@@ -514,6 +515,12 @@ fn ask(player: Str, line: Str) -> Text {
   send(player, line)
 }
 
+// Returns a manticore's line in the ledger.
+fn entry(number: Int) -> Text {
+  ledger = ask("ann", "day")
+  ledger.lines().first_where(line => line.starts_with("{number}  ")) else panic("no such line")
+}
+
 test "a day has to be opened, once, and then everyone has its ledger" with scenarios {
   with_server(() => {
     join(["ann", "bob"])
@@ -523,9 +530,11 @@ test "a day has to be opened, once, and then everyone has its ledger" with scena
 
     opening = send("ann", "open")
     ledger = send("ann", "day")
-    expect receive("bob") == opening and opening.contains("--- Day 1: 900 seconds left ---")
+    expect receive("bob") == opening
+      and opening.contains("--- Day 1: 900 seconds left, takings 0 gold ---")
     expect opening.count("waiting, patience 100\n") == 4
       and opening.lines()[2..] == ledger.lines()[1..]
+    for at, fee in [20, 30, 40, 60] { expect entry(at + 1).contains("fee {fee} ") }
     expect send("ann", "open") == "A day is already running. See `day`.\n"
     expect send("ann", "next 5").starts_with("The manticores are numbered 1 to 4.")
     expect send("ann", "nerves") == "The chair is empty. Type `next` to call in a manticore.\n"
@@ -556,6 +565,82 @@ test "of those who open, call and close at once, one does each" with scenarios {
     heard = await_text("dan", "The day is over.")
     for news in ["opens up", "pads in", "calls closing time"] { expect heard.count(news) == 1 }
     expect heard.count("went home") == 3
+  })
+}
+
+// The mouth that this number has on the first day, if nothing came before it.
+fn booked_mouth(number: day.Number) -> Mouth {
+  var rng = random.new(1)
+  Day(none, edit rng).booking(number).patient.mouth
+}
+
+// Ann guesses a cavity in this many of the teeth whose enamel is like this.
+fn guess_cavities(mouth: Mouth, enamel: Enamel, guesses: Size) {
+  teeth =
+    List.filled_by(mouth.enamel.size, tooth => tooth).filter(tooth => mouth.enamel[tooth] == enamel)
+  for tooth in teeth[..guesses] { _ = send("ann", "guess {tooth_name(tooth)} cavity") }
+}
+
+// Ann treats a trouble that the test has looked up.
+fn mend(edit mouth: Mouth, trouble: Trouble) {
+  tool = if trouble.ailment == :cavity { "fill" } else { "file" }
+  _ = treat(tooth_name(trouble.tooth), mouth.roots[trouble.tooth].twig.name, tool)
+  mouth.treat(trouble)
+}
+
+// Returns what Ann is told as the manticore leaves.
+fn cure(number: day.Number, wrong_guesses: Size = 0) -> Text {
+  var mouth = booked_mouth(number)
+  _ = send("ann", "next {number}")
+  guess_cavities(mouth, :sound, wrong_guesses)
+  _ = receive("bob")
+  while mouth.troubles().first() is some(trouble) { mend(edit mouth, trouble) }
+  await_text("ann", "cured so far")
+}
+
+test "a cure earns its fee, less 5 for each wrong guess, and never less than nothing"
+    with scenarios {
+  with_server(() => {
+    join(["ann", "bob"])
+    _ = send("ann", "open")
+    expect cure(2, wrong_guesses: 1).ends_with("""
+      with 1 wrong guess.
+      The bill: 30 for the cure, less 5 for 1 wrong guess. It pays 25 gold, of a fee of 30.
+      1 manticore cured so far. Type `next` when you're ready.
+
+      """)
+    expect cure(1, wrong_guesses: 5).contains("less 25 for 5 wrong guesses. It pays 0 gold")
+    expect ask("ann", "day").contains("takings 25 gold")
+      and entry(2).ends_with("left cured, paid 25")
+    expect send("ann", "next 2") == "That manticore isn't in the waiting room. See `day`.\n"
+  })
+}
+
+fn seconds_into_day() -> Int {
+  900 - (ask("ann", "day").words().get(3)?.to_int() else panic("the ledger has no time"))
+}
+
+// Waits until the day has run for this long.
+fn wait_for_second(second: Int) {
+  wait(Duration.from_seconds(second - seconds_into_day() - 1), jumps: 1000)
+  while seconds_into_day() < second {}
+}
+
+test "four cures earn a bonus, and later ledgers remember the best day" with scenarios {
+  with_server(() => {
+    join(["ann", "bob"])
+    _ = send("ann", "open")
+    for number in [4, 3, 2] { _ = cure(number) }
+    wait_for_second(613 - 50)  // The last visit takes 50 seconds.
+    _ = cure(1)
+    ledger = ask("ann", "day")
+    expect ledger.starts_with("--- Day 1: {900 - 613} seconds left, takings 178 gold ---")
+    expect ledger.ends_with("That includes a bonus of 28. Best takings: 178 gold.\n")
+    for number in [2, 3] {
+      heard = send("ann", "open\nclose")
+      expect heard.contains("--- Day {number}: 0 seconds left, takings 0 gold ---")
+      expect heard.ends_with("That includes a bonus of 0. Best takings: 178 gold.\n")
+    }
   })
 }
 

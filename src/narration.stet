@@ -1,4 +1,5 @@
 // Puts events into words. What a player is told depends on which side of the teeth they're on.
+import ./bill { Bill }
 import ./dentist { Dentist, Job, row_at }
 import ./event { Event }
 import ./jaws { warning_seconds }
@@ -51,7 +52,7 @@ fn describe(event: Event) -> Text {
     :shut => "SNAP. Three rows of teeth meet."
     :caught(who) => "{who} was still inside, and is spat across the room."
     :opened => "The jaws creak open again. Every nerve is rinsed and awake."
-    :departed(patient) => "{patient} has left."
+    :departed(patient, _) => "{patient} has left."
     :day_opened(who) => "{who} opens up. Type `next` to call in a manticore."
     :walked_out(number, patient) => "Number {number}, {patient}, is sick of waiting, and walks out."
     :closed_early(who) => "{who} calls closing time. Any still waiting go home."
@@ -106,9 +107,8 @@ fn follow_up(event: Event, surgery: Surgery, listener: Dentist) -> List<Text> {
     return ["Type `help` to learn the trade.", views.look(surgery, listener)]
   }
 
-  if event is :departed(_) and surgery.last_visit is some(departed) {
-    tally = surgery.cures.with_noun("manticore", "manticores")
-    return [views.final_chart(departed), "{tally} cured so far. Type `next` when you're ready."]
+  if event is :departed(_, bill) and surgery.last_visit is some(departed) {
+    return farewell(surgery, departed, bill)
   }
 
   if event is :day_opened(_) | :day_ended { return [views.ledger(surgery)] }
@@ -127,6 +127,14 @@ fn follow_up(event: Event, surgery: Surgery, listener: Dentist) -> List<Text> {
     }
     else => []
   }
+}
+
+fn farewell(surgery: Surgery, departed: Visit, bill: Bill?) -> List<Text> {
+  var lines: List<Text> = [views.final_chart(departed)]
+  if bill is some(paid) { lines.push(views.receipt(paid)) }
+  has_ended_day = bill is not none and not surgery.is_day_running()
+  prompt = if has_ended_day { "" } else { " Type `next` when you're ready." }
+  lines + ["{surgery.cures.with_noun("manticore", "manticores")} cured so far.{prompt}"]
 }
 
 fn complaints(visit: Visit, listener: Dentist) -> List<Text> {

@@ -324,8 +324,13 @@ fn Surgery.tick_chair(edit self) -> List<Event> {
   if @team.any(dentist => not dentist.is_outside()) { visit.temper.annoy(:mouthful_of_dentist) }
   events += spit_out(edit @team)
   if visit.is_leaving {
-    events.push(:departed(visit.name))
-    if edit @day is some(today) and today.is_running() { today.discharge(visit) }
+    bill = if edit @day is some(today) and today.is_running() {
+      today.discharge(visit)
+    } else {
+      none
+    }
+
+    events.push(:departed(visit.name, bill))
     if visit.is_cured() { @cures += 1 }
     @last_visit = @visit.take()
   }

@@ -47,7 +47,7 @@ test "a dismissed manticore warns before it frees the chair" {
   _ = surgery.act("bob", :attend(:dismiss))
   expect wait(edit surgery, 12) == [:closing(true)]
   expect surgery.act("bob", :call_next) fails :chair_taken
-  expect surgery.tick() is [:shut, :departed(_)]
+  expect surgery.tick() is [:shut, :departed(_, none)]
   expect surgery.act("ann", :climb(:a)) fails :no_patient
   expect surgery.act("bob", :call_next) is [:arrived(_), ..]
 }
@@ -230,7 +230,7 @@ test "a manticore that's fed up still gives the whole warning" {
   send_in(edit surgery, "ann", :a)
   for _ in 0..20 { _ = surgery.act("ann", :attend(:tap(at("a2")))) }
   expect wait(edit surgery, 12) == [:fed_up, :closing(true)]
-  expect surgery.tick() is [:shut, :caught("ann"), :departed(_)] and surgery.cures == 0
+  expect surgery.tick() is [:shut, :caught("ann"), :departed(_, none)] and surgery.cures == 0
 }
 
 test "once patience has run out, it's too late to soothe" {
@@ -294,7 +294,7 @@ fn Spectator.watch(edit self, surgery: Surgery, events: [Event]) {
       :closing(_) => @seconds_since_warning = 0
       :shut => expect @seconds_since_warning.take() == 12
       :guessed(_, suspect) | :finished(_, :treating(suspect, _)) => @guesses.add(suspect)
-      :departed(_) => @check_chart(surgery.last_visit else panic("it left no chart"))
+      :departed(_, _) => @check_chart(surgery.last_visit else panic("it left no chart"))
       else => {}
     }
   }

@@ -1,5 +1,6 @@
 // What a player sees when they ask.
 import unicode
+import ./bill { Bill }
 import ./chart { Finding }
 import ./day { Booking }
 import ./dentist { Dentist, Depth, row_at }
@@ -136,15 +137,30 @@ fn finding_row(visit: Visit, finding: Finding) -> List<Text> {
   ]
 }
 
+pub fn receipt(bill: Bill) -> Text {
+  work = if bill.is_cured {
+    "the cure"
+  } else {
+    "finding {bill.found} of the troubles that it came with"
+  }
+
+  "The bill: {bill.owed()} for {work}, less {bill.discount()} for "
+    + "{bill.wrong_guesses.with_noun("wrong guess", "wrong guesses")}. "
+    + "It pays {bill.total()} gold, of a fee of {bill.fee}."
+}
+
 pub fn ledger(surgery: Surgery) -> Text {
   today = surgery.day else return Refusal.never_opened.advice
+  time = today.seconds_left.with_noun("second", "seconds")
   cells = today.bookings.map(booking => booking_row(surgery, booking))
-  "--- Day {today.number}: {today.seconds_left.with_noun("second", "seconds")} left ---\n"
+  page = "--- Day {today.number}: {time} left, takings {today.takings()} gold ---\n"
     + unicode.format_table(cells, []).trim_end()
+  if today.is_running() { return page }
+  "{page}\nThat includes a bonus of {today.bonus()}. Best takings: {today.best_takings()} gold."
 }
 
 fn booking_row(surgery: Surgery, booking: Booking) -> List<Text> {
-  ["{booking.number}", booking.patient.name, progress(surgery, booking)]
+  ["{booking.number}", booking.patient.name, "fee {booking.fee}", progress(surgery, booking)]
 }
 
 fn progress(surgery: Surgery, booking: Booking) -> Text {
@@ -154,8 +170,8 @@ fn progress(surgery: Surgery, booking: Booking) -> Text {
       visit = surgery.visit else panic("the day has a manticore in the chair")
       "in the chair, patience {visit.temper.patience}"
     }
-    :seen(visit) => "left {outcome(visit)}"
-    :walked_out => "walked out"
-    :sent_home => "went home"
+    :seen(visit) => "left {outcome(visit)}, paid {booking.paid()}"
+    :walked_out => "walked out, paid 0"
+    :sent_home => "went home, paid 0"
   }
 }

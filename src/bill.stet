@@ -1,0 +1,26 @@
+// What a manticore pays as it leaves the chair.
+import ./visit { Visit }
+
+const gold_per_find = 3
+const gold_per_wrong_guess = 5
+
+// `found` counts only the troubles that it arrived with, so that causing more earns nothing.
+pub data Bill { fee: Size, is_cured: Bool, found: Size, wrong_guesses: Size }
+
+pub fn Bill.new(visit: Visit, fee: Size) -> Bill {
+  chart = visit.chart
+  Bill {
+    fee,
+    is_cured: visit.is_cured(),
+    found: chart.on_arrival.count(trouble => chart.guesses.has(trouble)),
+    wrong_guesses: chart.guesses.count(guess => not chart.troubles.has(guess)),
+  }
+}
+
+pub fn Bill.owed(self) -> Int {
+  if @is_cured { @fee } else { @found * gold_per_find }
+}
+
+pub fn Bill.discount(self) -> Int { @wrong_guesses * gold_per_wrong_guess }
+
+pub fn Bill.total(self) -> Int { (@owed() - @discount()).clamp(0, @fee) }
