@@ -15,6 +15,7 @@ pub type Command =
   | look
   | nerves
   | chart
+  | chart_of(Number)
   | ledger
   | help
   | quit
@@ -63,6 +64,7 @@ fn parse(line: [u8]) -> Command {
     }
     ["dismiss"] => :act(:attend(:dismiss))
     ["chart"] => :chart
+    ["chart", number] => :chart_of(parse_number(number))
     ["day"] => :ledger
     ["look"] => :look
     ["nerves"] => :nerves

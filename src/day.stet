@@ -22,14 +22,33 @@ pub type Place = waiting(patience: Patience) | in_chair | seen(Visit) | walked_o
 pub data Booking {
   number: Number,
   patient: Patient,
-  fee: Size,
+  earlier_visit: Visit? = none,  // Yesterday's, if this is a return visit.
   place: Place = :waiting(max_patience),
+}
+
+pub fn Booking.fee(self) -> Size {
+  usual = usual_fees[@number - 1]
+  if @earlier_visit is none { usual } else { usual / 2 }
+}
+
+// The last visit that it finished, today or before.
+pub fn Booking.latest_visit(self) -> Visit? {
+  if @place is :seen(visit) { visit } else { @earlier_visit }
+}
+
+// Returns tomorrow's booking, if it left the chair in pain. Its jaws shut as it left, so nothing is
+// numb.
+fn Booking.return_visit(self) -> Booking? {
+  :seen(visit) = @place else return none
+  if visit.is_cured() { return none }
+  patient = Patient { name: visit.name, mouth: visit.mouth }
+  Booking { number: @number, patient, earlier_visit: visit }
 }
 
 pub fn Booking.is_waiting(self) -> Bool { @place is :waiting(_) }
 
 pub fn Booking.paid(self) -> Int {
-  if @place is :seen(visit) { Bill(visit, @fee).total() } else { 0 }
+  if @place is :seen(visit) { Bill(visit, @fee()).total() } else { 0 }
 }
 
 pub type Day {
@@ -44,9 +63,14 @@ pub fn Day.new(yesterday: Day?, edit rng: Rng) -> Day {
   var names = yesterday?.bookings.map(booking => booking.patient.name) else []
   var bookings = List<Booking>()
   for at in 0..bookings_per_day {
+    if yesterday?.bookings[at].return_visit() is some(booking) {
+      bookings.push(booking)
+      continue
+    }
+
     patient = patient_not_named(edit rng, at, names)
     names.push(patient.name)
-    bookings.push(Booking { number: at + 1, patient, fee: usual_fees[at] })
+    bookings.push(Booking { number: at + 1, patient })
   }
 
   Day {
@@ -95,7 +119,7 @@ pub fn Day.discharge(edit self, visit: Visit) -> Bill {
   edit booking = @bookings.first_where(booked => booked.place is :in_chair)
     else panic("during a day, only its own manticores take the chair")
   booking.place = :seen(visit)
-  Bill(visit, booking.fee)
+  Bill(visit, booking.fee())
 }
 
 // Makes it closing time.

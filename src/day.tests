@@ -74,12 +74,40 @@ test "four cures earn 1 for each whole 10 seconds that are left" {
 test "three cures earn no bonus, however early the fourth goes" {
   var day = first_day()
   for number in 1..=3 { cure(edit day, number) }
-  if each(true, false) {
-    _ = wait(edit day, 800)
-  } else {
-    visit = call(edit day, 4)
-    _ = day.discharge(visit)
-  }
-
+  if each(true, false) { _ = wait(edit day, 800) } else { dismiss(edit day, 4) }
   expect not day.is_running() and day.bonus() == 0 and day.takings() == 90
+}
+
+fn day_after(day: Day) -> Day {
+  var rng = random.new(0)
+  Day(day, edit rng)
+}
+
+fn dismiss(edit day: Day, number: Number) {
+  visit = call(edit day, number)
+  _ = day.discharge(visit)
+}
+
+test "however often one leaves the chair in pain, it comes back as it was, at half the fee" {
+  var day = first_day()
+  patients = day.bookings.map(booking => booking.patient)
+  for _ in 0..3 {
+    for number in 1..=4 { dismiss(edit day, number) }
+    day = day_after(day)
+    expect day.bookings.map(booking => booking.patient) == patients
+    expect day.bookings.map(booking => booking.fee()) == [10, 15, 20, 30]
+  }
+}
+
+test "one that's cured or leaves from the waiting room is gone for good, even on a return visit" {
+  var day = first_day()
+  for number in 1..=4 { dismiss(edit day, number) }
+  day = day_after(day)
+  cure(edit day, 1)
+  if each(true, false) { day.close() } else { _ = wait(edit day, 800) }
+  expect day.bookings.all(booking => booking.latest_visit() is not none)
+
+  day = day_after(day)
+  expect day.bookings.all(booking => booking.latest_visit() is none)
+  expect day.bookings.map(booking => booking.fee()) == [20, 30, 40, 60]
 }

@@ -47,6 +47,7 @@ pub table Refusal | advice: Str {
   no_whim         | "It doesn't want fussing over just now. Watch for a sign."
   no_swallow      | "Its throat is still. There's nothing to warn of."
   no_chart        | "No manticore has left a chart yet."
+  not_charted     | "That manticore hasn't left a chart."
   never_opened    | "No day has been opened yet. Type `open` to start one."
   no_day          | "No day is running. Type `open` to start one."
   day_running     | "A day is already running. See `day`."

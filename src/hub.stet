@@ -85,6 +85,11 @@ fn Hub.obey(edit self, edit tx: Tx, name: Str, order: Command) {
       departed = @surgery.last_visit else fail Refusal.no_chart
       @tell(edit tx, name, views.final_chart(departed))
     }
+    :chart_of(number) => {
+      today = @surgery.day else fail Refusal.never_opened
+      departed = today.booking(number).latest_visit() else fail Refusal.not_charted
+      @tell(edit tx, name, views.final_chart(departed))
+    }
     :ledger => @tell(edit tx, name, views.ledger(@surgery))
     :help => @tell(edit tx, name, help.trim_end())
     :mistake(advice) => @tell(edit tx, name, advice)

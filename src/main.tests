@@ -537,6 +537,7 @@ test "a day has to be opened, once, and then everyone has its ledger" with scena
     for at, fee in [20, 30, 40, 60] { expect entry(at + 1).contains("fee {fee} ") }
     expect send("ann", "open") == "A day is already running. See `day`.\n"
     expect send("ann", "next 5").starts_with("The manticores are numbered 1 to 4.")
+    expect send("ann", "chart 1") == "That manticore hasn't left a chart.\n"
     expect send("ann", "nerves") == "The chair is empty. Type `next` to call in a manticore.\n"
   })
 }
@@ -642,6 +643,63 @@ test "four cures earn a bonus, and later ledgers remember the best day" with sce
       expect heard.ends_with("That includes a bonus of 0. Best takings: 178 gold.\n")
     }
   })
+}
+
+test "one that leaves in pain pays for what was found, and comes back with the same mouth"
+    with scenarios {
+  with_server(() => {
+    join(["ann", "bob"])
+    var mouth = booked_mouth(4)
+    _ = send("ann", "open\nnext 4")
+    stabs = pains().filter(pain => pain.contains("stab"))
+    nerves = ask("bob", "nerves")
+    mend(edit mouth, Trouble {
+      tooth: mouth.enamel.find(:decayed) else panic("no cavity"),
+      ailment: :cavity,
+    })
+
+    guess_cavities(mouth, :decayed, 2)
+    guess_cavities(mouth, :sound, 1)
+    teeth = ask("bob", "look").lines()[1..6].join("\n")
+    pains_left = pains()
+    _ = send("ann", "numb red\nnumb blue\ndismiss\nout")
+    expect await_text("ann", "cured so far").contains("It pays 4 gold")
+    chart = send("ann", "chart")
+    names = List.filled_by(4, at => entry(at + 1).cut_text("fee").0.trim() + "  ")
+    expect send("ann", "close").contains("--- Day 1: 0 seconds left, takings 4 gold ---")
+    expect send("ann", "chart 4") == chart
+
+    _ = send("ann", "open")
+    for at in 0..3 {
+      expect entry(at + 1).contains(" new ") and not entry(at + 1).starts_with(names[at])
+    }
+
+    expect entry(4).starts_with(names[3])
+    expect entry(4).ends_with("fee 30  return visit  waiting, patience 100")
+    expect send("ann", "chart 4") == chart
+    arrival = send("ann", "next 4")
+    expect arrival.contains(nerves) and arrival.contains(teeth) and pains() == pains_left
+    expect pains_left.count(pain => stabs.has(pain)) == 2
+
+    _ = send("ann", "dismiss")
+    expect await_text("ann", "cured so far").contains("It pays 0 gold")
+    expect send("ann", "chart 4").contains("You found 0 of 3 troubles, with 0 wrong guesses.")
+    _ = send("ann", "close\nopen")
+    expect entry(4).contains("fee 30  return visit")
+  })
+}
+
+test "practice keeps a day from opening, pays nothing, and doesn't come back" with scenarios {
+  with_server(() => {
+    join(["ann"])
+    arrival = send("ann", "next")
+    expect arrival.starts_with("Roxana the Peevish pads in") and arrival.contains("a stab at a1")
+    expect send("ann", "open") == "A day can't open until the chair is empty.\n"
+    _ = send("ann", "dismiss")
+    expect await_text("ann", "The chart of Roxana")
+      .ends_with("0 wrong guesses.\n0 manticores cured so far. Type `next` when you're ready.\n")
+    expect send("ann", "open").count(" new ") == 4
+  }, seed: 7)
 }
 
 // The rest of this file is a team that plays from nothing but the text that it's sent. Ann works

@@ -160,7 +160,14 @@ pub fn ledger(surgery: Surgery) -> Text {
 }
 
 fn booking_row(surgery: Surgery, booking: Booking) -> List<Text> {
-  ["{booking.number}", booking.patient.name, "fee {booking.fee}", progress(surgery, booking)]
+  kind = if booking.earlier_visit is none { "new" } else { "return visit" }
+  [
+    "{booking.number}",
+    booking.patient.name,
+    "fee {booking.fee()}",
+    kind,
+    progress(surgery, booking),
+  ]
 }
 
 fn progress(surgery: Surgery, booking: Booking) -> Text {
