@@ -50,6 +50,7 @@ fn parse(line: [u8]) -> Command {
     ["close"] => :act(:close_day)
     ["next"] => :act(:call_next)
     ["next", number] => :act(:call(parse_number(number)))
+    ["mind", number] => :act(:mind(parse_number(number)))
     ["out"] | ["climb", "out"] => :act(:climb_out)
     ["climb", row] => :act(:climb(parse_row(row)))
     ["tap", tooth] => :act(:attend(:tap(parse_tooth(tooth))))
@@ -74,6 +75,7 @@ fn parse(line: [u8]) -> Command {
     ["tap" | "fill" | "file", ..] => fail BadCommand { advice: "Name one tooth, from a1 to c8." }
     ["numb" | "wake", ..] => fail BadCommand { advice: "Name one nerve. See `nerves`." }
     ["climb", ..] => fail BadCommand { advice: "Name one row: a, b or c." }
+    ["mind", ..] => fail BadCommand { advice: "Name one manticore by its number. See `day`." }
     ["guess", ..] => fail BadCommand { advice: "Try `guess b3 cavity` or `guess b3 pressure`." }
     ["soothe", ..] => fail BadCommand { advice: "Soothe it with `sing`, `scratch` or `praise`." }
     else => fail BadCommand { advice: "That isn't a command. Try `help`." }

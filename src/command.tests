@@ -44,6 +44,7 @@ test "each command means the nerve that it names" {
 test "a manticore is named by a number from 1 to 4" {
   number = each(1..=4)
   expect parse("next {number}") == :act(:call(number))
+  expect parse("mind {number}") == :act(:mind(number))
   expect parse("chart {number}") == :chart_of(number)
   expect parse("next {each("0", "5", "-1", "x", "1 2", "9".repeat(30))}") fails BadCommand { .. }
 }

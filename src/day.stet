@@ -1,6 +1,7 @@
 // A working day: its clock, and the four manticores that are booked for it.
 import random { Rng }
 import ./bill { Bill }
+import ./dentist { Dentist }
 import ./event { Event, Refusal }
 import ./patient { Patient, patient_not_named }
 import ./temper { Patience, max_patience }
@@ -131,7 +132,7 @@ pub fn Day.close(edit self) {
 }
 
 // Lets a second pass in the waiting room.
-pub fn Day.tick(edit self) -> List<Event> {
+pub fn Day.tick(edit self, team: [Dentist]) -> List<Event> {
   if @is_closed() { return [] }
   @seconds_left -= 1
   if @is_closed() {
@@ -143,6 +144,7 @@ pub fn Day.tick(edit self) -> List<Event> {
   var events = List<Event>()
   for edit booking in @bookings {
     :waiting(patience) = booking.place else continue
+    if team.any(dentist => dentist.minding == booking.number) { continue }
     if patience > 1 {
       booking.place = :waiting(patience - 1)
     } else {

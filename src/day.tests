@@ -10,7 +10,7 @@ fn call(edit day: Day, number: Number) -> Visit {
 
 fn wait(edit day: Day, seconds: Int) -> List<Event> {
   var events = List<Event>()
-  for _ in 0..seconds { events += day.tick() }
+  for _ in 0..seconds { events += day.tick([]) }
   events
 }
 

@@ -1,4 +1,5 @@
 // Where a player is, and what they're busy with.
+import ./day { Number }
 import ./mouth { Trouble }
 import ./tooth { Row, Tooth }
 
@@ -10,13 +11,17 @@ pub type Depth = Int where 0 <= it <= max_depth
 
 pub type Job = climbing(to: Depth) | treating(suspect: Trouble, seconds_left: Int)
 
-pub data Dentist { name: Text, depth: Depth = 0, job: Job? = none }
+// `minding` is the waiting manticore that they're keeping company. Only someone outside can.
+pub data Dentist { name: Text, depth: Depth = 0, job: Job? = none, minding: Number? = none }
 
 pub fn depth_of(row: Row) -> Depth { (Int(row) + 1) * seconds_per_row }
 
 pub fn row_at(depth: Depth) -> Row? { Row.all.first_where(row => depth_of(row) == depth) }
 
 pub fn Dentist.is_outside(self) -> Bool { @depth == 0 }
+
+// Whether they can see the signs that the manticore in the chair gives.
+pub fn Dentist.is_watching(self) -> Bool { @is_outside() and @minding is none }
 
 // Whether they're inside, with their hands free.
 pub spec fn Dentist.is_ready(self) -> Bool { @depth > 0 and @job is none }

@@ -12,6 +12,7 @@ pub type Action =
   | close_day
   | call_next
   | call(Number)
+  | mind(Number)
   | climb(Row)
   | climb_out
   | treat(Trouble)
@@ -44,6 +45,7 @@ pub table Refusal | advice: Str {
   not_numb        | "Nobody has numbed that nerve. See `nerves`."
   leaving         | "It's on its way out, and won't hold still."
   not_outside     | "That's a job for someone outside."
+  minding         | "You can't do that from the waiting room. Type `out` to stop minding."
   no_whim         | "It doesn't want fussing over just now. Watch for a sign."
   no_swallow      | "Its throat is still. There's nothing to warn of."
   no_chart        | "No manticore has left a chart yet."
@@ -81,6 +83,8 @@ pub type Event =
   | opened
   | departed(patient: Text, bill: Bill?)  // Practice has no bill.
   | day_opened(who: Text)
+  | began_minding(who: Text, number: Number)
+  | stopped_minding(who: Text, number: Number)
   | walked_out(number: Number, patient: Text)
   | closed_early(who: Text)
   | closing_time

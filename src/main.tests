@@ -526,7 +526,9 @@ test "a day has to be opened, once, and then everyone has its ledger" with scena
     join(["ann", "bob"])
     expect send("ann", "look").contains("The chair is empty. Type `open`")
     expect send("ann", "day").starts_with("No day has been opened")
-    for line in ["close", "next 2"] { expect send("ann", line).starts_with("No day is running.") }
+    for line in ["close", "mind 1", "next 2"] {
+      expect send("ann", line).starts_with("No day is running.")
+    }
 
     opening = send("ann", "open")
     ledger = send("ann", "day")
@@ -700,6 +702,90 @@ test "practice keeps a day from opening, pays nothing, and doesn't come back" wi
       .ends_with("0 wrong guesses.\n0 manticores cured so far. Type `next` when you're ready.\n")
     expect send("ann", "open").count(" new ") == 4
   }, seed: 7)
+}
+
+test "a minder keeps one manticore patient, and sees no pains until they stop" with scenarios {
+  with_server(() => {
+    join(["ann", "bob"])
+    _ = send("ann", "open")
+    _ = send("bob", "mind 4")
+    wait_for_second(80)
+    expect ask("ann", "day").count("waiting, patience 90\n") == 3
+    expect entry(4).ends_with("waiting, patience 100, minded by bob")
+
+    arrival = send("ann", "next 3")
+    expect arrival.contains("[patience 90]") and arrival.contains("bob minding number 4")
+    expect arrival.count("a stab at") == 2 and arrival.count("a throb at") == 1
+    expect not send("bob", "look").contains("It points")
+    expect send("bob", "sing").starts_with("You can't do that from the waiting room.")
+    expect send("bob", "out").lines()
+      == ["bob stops minding number 4."] + arrival.lines().last_items(1)
+    wait_for_second(87)
+    expect entry(4).ends_with("waiting, patience 100")
+    wait_for_second(88)
+    expect entry(4).ends_with("waiting, patience 99")
+  })
+}
+
+test "a minder is told just what someone inside is told" with scenarios {
+  with_server(() => {
+    join(["ann", "bob"])
+    _ = send("bob", "open\nnext\nmind 2")
+    tooth = tooth_name(booked_mouth(1).troubles()[0].tooth)
+    climb("ann", tooth[..1])
+    _ = receive("bob")
+    inside = send("ann", "tap {tooth}\nnumb red\nwake red\nfile {tooth}") + await_text("ann", "!!")
+    expect inside.contains("flinches") and inside.contains("Did that help?")
+    expect receive("bob") == inside and send("bob", "look") == send("ann", "look")
+    expect not await_text("bob", "creak open").contains("It points")
+  })
+}
+
+test "a minder who is left free outside is shown the signs, once" with scenarios {
+  (line, showings) = each(("next 2", 1), ("close", 1), ("climb a", 0), ("mind 3", 0))
+  with_server(() => {
+    join(["bob"])
+    _ = send("bob", "open\nmind 2")
+    if line != "next 2" { _ = send("bob", "next") }
+    expect send("bob", line).count("It points") == showings
+    expect not send("bob", "look").contains("minding number 2")
+  })
+}
+
+test "one that's minded all day goes home at closing time, and none comes back" with scenarios {
+  with_server(() => {
+    join(["ann", "bob"])
+    _ = send("bob", "open\nmind 4")
+    expect await_text("ann", "walks out").count("walks out") == 3 and seconds_into_day() == 800
+    heard = await_text("bob", "The day is over.")
+    expect heard.count("walks out") == 3 and heard.contains("0 seconds left, takings 0 gold")
+    expect entry(4).ends_with("went home, paid 0") and seconds_into_day() == 900
+    expect send("ann", "open").count("new  waiting, patience 100\n") == 4
+  })
+}
+
+test "closing time gives the whole warning, and then the chart, the bill and the ledger"
+    with scenarios {
+  with_server(() => {
+    join(["ann", "bob"])
+    _ = send("bob", "open\nmind 4")
+    wait_for_second(880)
+    _ = send("ann", "next")
+    climb("ann", "c")
+    expect await_text("ann", "!!") == """
+      It's closing time. Any still waiting go home.
+      !! It's getting up to leave! The jaws close in 12 seconds. Everyone `out`!
+
+      """
+    wait(6s)
+    _ = send("ann", "out")
+    expect send("ann", "open") == "A day is already running. See `day`.\n"
+    heard = await_text("ann", "The day is over.")
+    expect heard.contains("ann is outside") and not heard.contains("still inside")
+    order =
+      ["--- The chart of", "The bill:", "--- Day 1:"].filter_map(part => heard.find_bytes(part))
+    expect order.size == 3 and order.is_sorted()
+  })
 }
 
 // The rest of this file is a team that plays from nothing but the text that it's sent. Ann works

@@ -1,4 +1,4 @@
-// Puts events into words. What a player is told depends on which side of the teeth they're on.
+// Puts events into words. What a player is told depends on whether they're watching from outside.
 import ./bill { Bill }
 import ./dentist { Dentist, Job, row_at }
 import ./event { Event }
@@ -14,7 +14,7 @@ pub fn narrate(event: Event, surgery: Surgery, listener: Dentist) -> Text? {
   claim if event is :closing(_) { result is not none }
 
   is_sign = event is :gulping | :whim(_)
-  if is_sign and not listener.is_outside() { return none }
+  if is_sign and not listener.is_watching() { return none }
   headline = describe(event) + patience_after(event, surgery)
   ([headline] + follow_up(event, surgery, listener)).join("\n")
 }
@@ -54,6 +54,8 @@ fn describe(event: Event) -> Text {
     :opened => "The jaws creak open again. Every nerve is rinsed and awake."
     :departed(patient, _) => "{patient} has left."
     :day_opened(who) => "{who} opens up. Type `next` to call in a manticore."
+    :began_minding(who, number) => "{who} goes to mind number {number}."
+    :stopped_minding(who, number) => "{who} stops minding number {number}."
     :walked_out(number, patient) => "Number {number}, {patient}, is sick of waiting, and walks out."
     :closed_early(who) => "{who} calls closing time. Any still waiting go home."
     :closing_time => "It's closing time. Any still waiting go home."
@@ -117,12 +119,13 @@ fn follow_up(event: Event, surgery: Surgery, listener: Dentist) -> List<Text> {
   match event {
     :arrived(_) => ["Its nerves:", views.nerves(visit.mouth), views.look(surgery, listener)]
     :finished(who, :climbing(0)) if who == listener.name => views.signs(visit)
+    :stopped_minding(who, _) if who == listener.name and listener.job is none => views.signs(visit)
     :finished(_, :treating(_, _)) => [views.bite(visit.mouth)] + complaints(visit, listener)
-    :numbed(_, _) if not surgery.team.any(dentist => dentist.is_outside()) => {
+    :numbed(_, _) if not surgery.team.any(dentist => dentist.is_watching()) => {
       ["Did that help? Someone will have to climb `out` and see."]
     }
     :numbed(_, _) | :woke(_, _) | :opened => complaints(visit, listener)
-    :tapped(_, _, felt) if listener.is_outside() and not felt.is_empty() => {
+    :tapped(_, _, felt) if listener.is_watching() and not felt.is_empty() => {
       ["It clutches its cheek: {views.pains(felt)}."]
     }
     else => []
@@ -138,5 +141,5 @@ fn farewell(surgery: Surgery, departed: Visit, bill: Bill?) -> List<Text> {
 }
 
 fn complaints(visit: Visit, listener: Dentist) -> List<Text> {
-  if listener.is_outside() { [views.complaints(visit.mouth)] } else { [] }
+  if listener.is_watching() { [views.complaints(visit.mouth)] } else { [] }
 }

@@ -190,12 +190,14 @@ pub fn Surgery.act(edit self, name: Str, action: Action) -> List<Event> {
     :close_day => @close_day(name)
     :call_next => if @day?.first_waiting() is some(number) { @call(number) } else { @practice() }
     :call(number) => @call(number)
+    :mind(number) => @mind(seat, number)
+    :climb_out if @team[seat].minding is not none => stop_minding(edit @team[seat])
     :climb_out => climb(edit @team[seat], 0)
     :climb(row) => {
       visit = @visit else fail @empty_chair()
       if visit.jaws.phase == :closing { fail Refusal.jaws_closing }
       if visit.jaws.phase == :shut { fail Refusal.jaws_shut }
-      climb(edit @team[seat], depth_of(row))
+      climb(edit @team[seat], depth_of(row)) + stop_minding(edit @team[seat])
     }
     :treat(suspect) => {
       edit visit = @visit else fail @empty_chair()
@@ -221,13 +223,42 @@ fn Surgery.close_day(edit self, name: Str) -> List<Event> {
   if not today.is_running() { fail Refusal.no_day }
   if today.is_closed() { fail Refusal.already_closed }
   today.close()
-  [Event.closed_early(name)] + follow_day(today, edit @visit)
+  [Event.closed_early(name)] + follow_day(today, edit @visit, edit @team)
 }
 
 // Does what follows from a change to a day that was running.
-fn follow_day(today: Day, edit chair: Visit?) -> List<Event> {
+fn follow_day(today: Day, edit chair: Visit?, edit team: List<Dentist>) -> List<Event> {
   if today.is_closed() and edit chair is some(visit) { visit.is_leaving = true }
-  if today.is_running() { [] } else { [:day_ended] }
+  var events = release_minders(today, edit team)
+  if not today.is_running() { events.push(:day_ended) }
+  events
+}
+
+fn Surgery.mind(edit self, seat: Size, number: Number) -> List<Event> {
+  today = @day else fail Refusal.no_day
+  if not today.is_running() { fail Refusal.no_day }
+  edit dentist = @team[seat]
+  if not dentist.is_outside() { fail Refusal.not_outside }
+  if dentist.job is not none { fail Refusal.busy }
+  if not today.booking(number).is_waiting() { fail Refusal.not_waiting }
+  dentist.minding = number
+  [:began_minding(dentist.name, number)]
+}
+
+fn stop_minding(edit dentist: Dentist) -> List<Event> {
+  number = dentist.minding.take() else return []
+  [:stopped_minding(dentist.name, number)]
+}
+
+// Frees those whose manticore has left the waiting room.
+fn release_minders(today: Day, edit team: List<Dentist>) -> List<Event> {
+  var events = List<Event>()
+  for edit dentist in team {
+    number = dentist.minding else continue
+    if not today.booking(number).is_waiting() { events += stop_minding(edit dentist) }
+  }
+
+  events
 }
 
 fn Surgery.call(edit self, number: Number) -> List<Event> {
@@ -235,6 +266,7 @@ fn Surgery.call(edit self, number: Number) -> List<Event> {
   if not today.is_running() { fail Refusal.no_day }
   if @visit is not none { fail Refusal.chair_taken }
   @visit = today.call(number, edit @rng)
+  _ = release_minders(today, edit @team)  // Its arrival shows them the signs.
   [:arrived(today.booking(number).patient.name)]
 }
 
@@ -309,8 +341,8 @@ pub fn Surgery.tick(edit self) -> List<Event> {
   was_running = @is_day_running()
   var events = @tick_chair()
   if was_running and edit @day is some(today) {
-    events += today.tick()
-    events += follow_day(today, edit @visit)
+    events += today.tick(@team)
+    events += follow_day(today, edit @visit, edit @team)
   }
 
   events
@@ -383,6 +415,6 @@ fn work(edit team: List<Dentist>, edit visit: Visit) -> List<Event> {
 fn spit_out(edit team: List<Dentist>) -> List<Event> {
   caught =
     team.filter(dentist => not dentist.is_outside()).map(dentist => Event.caught(dentist.name))
-  team = team.map(dentist => Dentist { name: dentist.name })
+  team = team.map(dentist => Dentist { ..dentist, depth: 0, job: none })
   caught
 }

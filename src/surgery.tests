@@ -270,6 +270,51 @@ test "whenever `close` comes, the manticore in the chair does just what `dismiss
   }
 }
 
+fn place(surgery: Surgery, number: Number) -> day.Place? { surgery.day?.booking(number).place }
+
+test "only someone who is outside and not climbing can mind, and only one that's waiting" {
+  var surgery = opened_surgery()
+  _ = surgery.act("ann", :call_next)
+  expect surgery.act("ann", :mind(1)) fails :not_waiting
+  _ = surgery.act("ann", :climb(:a))
+  expect surgery.act("ann", :mind(2)) fails :busy
+  _ = wait(edit surgery, 2)
+  expect surgery.act("ann", :mind(2)) fails :not_outside
+}
+
+test "minding outlasts refusals, swallows and other manticores' visits" {
+  var surgery = opened_surgery()
+  _ = surgery.act("bob", :mind(4))
+  expect surgery.act("bob", :climb(:a)) fails :none_called
+  _ = surgery.act("bob", :call_next)
+  expect surgery.act("bob", :mind(1)) fails :not_waiting
+  while not surgery.tick().has(:closing(false)) {}
+  expect surgery.act("bob", :climb(:a)) fails :jaws_closing
+  expect surgery.act("bob", :attend(:warn)) fails :minding
+  expect not wait(edit surgery, 500).has(:caught("bob")) and surgery.visit is none
+  expect place(surgery, 4) == :waiting(100)
+}
+
+type Parting = out | climb | mind | leave
+
+test "a manticore loses patience again once its last minder has stopped" {
+  parting = each(Parting.all)
+  var surgery = opened_surgery()
+  _ = surgery.act("ann", :call_next)
+  for name in ["ann", "bob"] { _ = surgery.act(name, :mind(4)) }
+  for (name, left) in [("ann", 100), ("bob", 99)] {
+    _ = match parting {
+      :out => surgery.act(name, :climb_out)
+      :climb => surgery.act(name, :climb(:a))
+      :mind => surgery.act(name, :mind(3))
+      :leave => surgery.leave(name)
+    }
+
+    _ = wait(edit surgery, 8)
+    expect place(surgery, 4) == :waiting(left)
+  }
+}
+
 // A player's turn at random. They climb to a tooth's row before they treat it, so that most
 // treatments get under way.
 type Player = ann | bob | cat

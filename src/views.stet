@@ -19,7 +19,7 @@ pub fn look(surgery: Surgery, viewer: Dentist) -> Text {
     rows(visit.mouth),
     team,
   ]
-  if viewer.is_outside() { lines += signs(visit) }
+  if viewer.is_watching() { lines += signs(visit) }
   if visit.jaws.phase == :shut { lines.push(Refusal.jaws_shut.advice) }
   if visit.jaws.phase == :closing { lines.push("!! {countdown(visit.jaws.seconds_left)}") }
   lines.join("\n")
@@ -69,6 +69,7 @@ pub fn heading(to: Depth) -> Text { row_at(to).map(row => "to row {row.name}") e
 
 fn whereabouts(dentist: Dentist) -> Text {
   if dentist.job is :climbing(to) { return "{dentist.name} climbing {heading(to)}" }
+  if dentist.minding is some(number) { return "{dentist.name} minding number {number}" }
   row = row_at(dentist.depth) else return "{dentist.name} outside"
   "{dentist.name} in row {row.name}"
 }
@@ -172,7 +173,11 @@ fn booking_row(surgery: Surgery, booking: Booking) -> List<Text> {
 
 fn progress(surgery: Surgery, booking: Booking) -> Text {
   match booking.place {
-    :waiting(patience) => "waiting, patience {patience}"
+    :waiting(patience) => {
+      minders = surgery.team.filter(dentist => dentist.minding == booking.number)
+      names = minders.map(minder => minder.name).join(", ")
+      "waiting, patience {patience}" + if minders.is_empty() { "" } else { ", minded by {names}" }
+    }
     :in_chair => {
       visit = surgery.visit else panic("the day has a manticore in the chair")
       "in the chair, patience {visit.temper.patience}"

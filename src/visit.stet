@@ -41,6 +41,7 @@ fn check_inside(dentist: Dentist) {
 
 fn check_outside(dentist: Dentist) {
   if not dentist.is_outside() { fail Refusal.not_outside }
+  if dentist.minding is not none { fail Refusal.minding }
 }
 
 fn check_reach(dentist: Dentist, tooth: Tooth) {
