@@ -12,8 +12,8 @@ pub type Inbox {
   waiting: List<Command> = [],
   pub readonly allowance: Bucket,
 
-  // Whether a `climb` has been taken since the last `out`. If not, another `out` would change
-  // nothing, so it waits its turn, and can't be used to flood the team.
+  // Whether a `climb` has been taken since the last `out`. If not, another `out` isn't
+  // urgent, so it waits its turn, and can't be used to flood the team.
   may_be_inside: Bool = false,
 }
   claim @waiting.size <= max_waiting
@@ -25,6 +25,9 @@ pub fn Inbox.is_empty(self) -> Bool { @waiting.is_empty() }
 fn is_out(order: Command) -> Bool { order is :act(:climb_out) }
 
 fn is_climb(order: Command) -> Bool { order is :act(:climb(_)) }
+
+// Whether an `out` that comes after this would undo it.
+fn is_undone_by_out(order: Command) -> Bool { order is :act(:climb(_) | :mind(_)) }
 
 // Returns false if a command had to be dropped.
 pub fn Inbox.add(edit self, take order: Command) -> Bool {
@@ -84,10 +87,10 @@ fn Inbox.find_urgent_out(self) -> Size? {
   if @may_be_inside { @waiting.find_where(order => is_out(order)) } else { none }
 }
 
-// This drops the climbs that the `out` overtakes, since they'd send the player back in.
+// This drops each `climb` or `mind` that the `out` overtakes, since it would send the player back.
 fn Inbox.take_urgent_out(edit self) -> Command? {
   at = try @find_urgent_out()
-  @waiting = @waiting[..at].filter(order => not is_climb(order)) + copy @waiting[at + 1..]
+  @waiting = @waiting[..at].filter(order => not is_undone_by_out(order)) + copy @waiting[at + 1..]
   @may_be_inside = false
   :act(:climb_out)
 }

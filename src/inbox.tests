@@ -1,5 +1,6 @@
 const out = Command.act(:climb_out)
 const climb = Command.act(:climb(:c))
+const mind = Command.act(:mind(1))
 
 fn chat(lines: Size) -> List<Command> { List.filled_by(lines, number => Command.say("{number}")) }
 
@@ -32,6 +33,11 @@ test "`out` overtakes talk without losing any, and drops only the climbs before 
     == [climb] + chat(60) + [later_climb]
 }
 
+test "a `mind` that `out` overtakes doesn't leave the player minding" {
+  expect paste([climb] + chat(60) + [mind, out]).map(turn => turn.0).filter(order => order != out)
+    == [climb] + chat(60)
+}
+
 test "a full inbox still takes `out`" {
   obeyed = paste([climb] + chat(1500) + [out] + chat(5))
   expect obeyed.size == 1000 and obeyed[20] == (out, 0s)
@@ -41,12 +47,13 @@ test "repeating `out` doesn't get around the pace" {
   expect paste([climb] + List.filled(100, out)).count(turn => turn.1 == 0s) == 20
 }
 
-type Typed = climb_in | climb_out | chatter
+type Typed = climb_in | climb_out | mind | chatter
 
 test "overtaking never changes where a player ends up, or what they say" (lines: List<Typed>) {
   typed = chat(18) + lines.map(line => match line {
     :climb_in => climb
     :climb_out => out
+    :mind => mind
     :chatter => Command.say("x")
   })
 
