@@ -32,6 +32,22 @@ A throb is a tooth that bears more than a tenth of the bite. File it, and others
 Cure everything before the manticore's patience runs out, and type `out` whenever you see `!!`.
 Cured or not, it leaves a chart of your guesses and its real troubles.
 
+## A working day
+That visit was unpaid practice. `open` starts a day of 900 seconds, with four manticores in the
+waiting room. The worse the mouth, the higher the fee: 20, 30, 40 and 60 gold.
+
+| Type | To |
+|-|-|
+| `day` | See the ledger, with the time, the takings and each manticore's patience. |
+| `next 3` | Call number 3 to the chair. `next` calls the lowest number that's waiting. |
+| `mind 4` | Keep number 4 from losing patience as it waits. You see no signs until you type `out`. |
+| `chart 4` | See number 4's latest chart. |
+| `close` | Make it closing time now. |
+
+A cure earns the fee. One that leaves in pain pays 3 for each of its own troubles that you found, and
+comes back next day at half the fee. Every wrong guess takes 5 off the bill. Cure all four, and each
+10 seconds that are left earn 1 more.
+
 ## What's proved
 These hold of the game itself, from a command that has been understood to the state and the events
 that follow. They don't cover the text on either side of that, or a call that panics.

@@ -3,6 +3,9 @@ in the wrong tooth, on the same trunk (red or blue), and only someone outside
 can see where. Numb a branch: if the pain stops, the real tooth is on it.
 Keep a tooth numb while you treat it, and get `out` when you see "!!".
 
+Type `open` to start a working day: four paying manticores, and 900 seconds.
+A cure earns its fee, a wrong guess costs 5, and four quick cures earn a bonus.
+
 Inside
   numb NERVE         silence its teeth until the next swallow: `numb red1`
   wake NERVE         undo that
@@ -13,14 +16,17 @@ Outside
   sing, scratch, praise
                      soothe it, when it shows you which it wants
   warn               call out a swallow when its throat bobs, to spare patience
+  mind NUMBER        keep a waiting manticore patient, until you type `out`
 Anywhere
-  next               call in a manticore
+  open, close        start a working day, or make it closing time now
+  day                see the ledger: who is waiting, and what you've earned
+  next [NUMBER]      call in a manticore, which outside a day is unpaid practice
   climb ROW          climb to row a, b or c, at 2 seconds a row
   out                drop everything and climb out
   say WORDS          talk to the team
   look               see the mouth and the team
   nerves             see which teeth are on which nerves
   guess TOOTH KIND   note a `cavity` or `pressure`, as treating it also does
-  chart              see the last manticore's chart again
+  chart [NUMBER]     see the last chart again, or that manticore's last
   dismiss            send the manticore home as it is
   help, quit

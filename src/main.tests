@@ -525,6 +525,7 @@ test "a day has to be opened, once, and then everyone has its ledger" with scena
   with_server(() => {
     join(["ann", "bob"])
     expect send("ann", "look").contains("The chair is empty. Type `open`")
+    expect send("ann", "help").contains("Type `open` to start a working day")
     expect send("ann", "day").starts_with("No day has been opened")
     for line in ["close", "mind 1", "next 2"] {
       expect send("ann", line).starts_with("No day is running.")
