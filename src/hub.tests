@@ -25,3 +25,16 @@ test "a player whose outbox overflows is told so and dropped, and the rest are s
   anns = take_output("ann")
   expect anns.is_last and anns.text.ends_with("a\nYou fell too far behind.\n")
 }
+
+test "an outbox holds the ledgers from a whole team's burst of `open` and `close`" {
+  var hub = Hub { surgery: Surgery(1) }, tx = Tx.for_test()
+  name = "a".repeat(command.max_name_size)
+  hub.join(edit tx, name)
+  for _ in 0..100 * 20 / 2 {
+    hub.handle(edit tx, name, :act(:open_day))
+    hub.handle(edit tx, name, :act(:close_day))
+  }
+
+  output = hub.take_output(name)
+  expect not output.is_last and output.text.count("The day is over.") == 1000
+}

@@ -67,6 +67,24 @@ fn main() {
     if heard.count("is outside, dripping") != team_size { panic("someone didn't get out") }
   }
 
+  // The whole team can mind one manticore, and closing time frees them all.
+  team[0].add("open\n".bytes)
+  for player in team { _ = await_text(player, "--- Day 1:") }
+  for player in team { player.add("mind 4\n".bytes) }
+  for player in team { _ = await_text(player, "goes to mind", team_size) }
+  for player in team { player.add("day\n".bytes) }
+  for player in team { _ = await_text(player, "minded by") }
+  team[0].add("close\n".bytes)
+  for player in team { _ = await_text(player, "stops minding", team_size) }
+
+  // Nobody is dropped when every line of the team's burst sends everyone a ledger.
+  _ = tasks.sleep(4s)
+  for player in team {
+    player.add("{"open\nclose\n".repeat(burst / 2)}say done\n".bytes)
+  }
+
+  _ = tasks.map(team, player => await_text(player, "says: done", team_size).size)
+
   // A client that has finished sending still has all of its lines obeyed.
   team[0].add("{"say y\n".repeat(25)}say farewell\n".bytes)
   Net.shutdown(team[0])
