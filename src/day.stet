@@ -58,6 +58,13 @@ pub type Day {
   pub readonly seconds_left: Int = day_seconds,  // This stops once the day is over.
   earlier_best: Int,
 }
+  claim @bookings.size == 4 and every at, booking in @bookings { booking.number == at + 1 }
+  claim 0 <= @seconds_left <= 900
+
+  // Nobody waits past closing time.
+  claim if @seconds_left == 0 {
+    every booking in @bookings { booking.place is not :waiting(_) }
+  }
 
 pub fn Day.new(yesterday: Day?, edit rng: Rng) -> Day {
   // A newcomer doesn't take one of yesterday's names, or it would seem to have come back.
@@ -125,21 +132,42 @@ pub fn Day.discharge(edit self, visit: Visit) -> Bill {
 
 // Makes it closing time.
 pub fn Day.close(edit self) {
+  claim @seconds_left == 0
+  claim every at, was in old @bookings {
+    @bookings[at]
+      == if was.place is :waiting(_) { Booking { ..was, place: :sent_home } } else { was }
+  }
+
   @seconds_left = 0
   for edit booking in @bookings {
     if booking.is_waiting() { booking.place = :sent_home }
   }
 }
 
+// Where this second of the day leaves a manticore.
+spec fn Booking.place_after(self, second: Int, team: [Dentist]) -> Place {
+  :waiting(patience) = @place else return @place
+  if second == 900 { return :sent_home }
+  if second % 8 != 0 or any dentist in team { dentist.minding == @number } { return @place }
+  if patience <= 1 { :walked_out } else { :waiting(patience - 1) }
+}
+
 // Lets a second pass in the waiting room.
 pub fn Day.tick(edit self, team: [Dentist]) -> List<Event> {
+  claim @seconds_left == max(old @seconds_left - 1, 0)
+  claim every at, was in old @bookings {
+    @bookings[at] == Booking { ..was, place: was.place_after(900 - @seconds_left, team) }
+  }
+
+  claim every event in result { event is :walked_out(_, _) | :closing_time }
+
   if @is_closed() { return [] }
-  @seconds_left -= 1
-  if @is_closed() {
+  if @seconds_left == 1 {
     @close()
     return [:closing_time]
   }
 
+  @seconds_left -= 1
   if (day_seconds - @seconds_left) % seconds_per_fidget != 0 { return [] }
   var events = List<Event>()
   for edit booking in @bookings {

@@ -62,6 +62,12 @@ pub type Surgery {
   // Each treatment that's under way has its tooth to itself, and can be finished.
   claim if @visit is some(visit) { can_all_finish(@team, visit.mouth) }
 
+  // A minder is outside and not climbing, and their manticore is waiting.
+  claim every dentist in @team {
+    dentist.minding == if_waiting(@day, dentist.minding)
+      and (dentist.minding is none or (dentist.depth == 0 and dentist.job is none))
+  }
+
 spec fn can_all_finish(team: [Dentist], mouth: Mouth) -> Bool {
   every seat, dentist in team {
     if dentist.treatment() is some(suspect) {
@@ -74,6 +80,11 @@ spec fn can_all_finish(team: [Dentist], mouth: Mouth) -> Bool {
 
 // The manticore in the chair, or else the one that left last.
 spec fn Surgery.latest_visit(self) -> Visit? { @visit else @last_visit }
+
+// This number if its manticore is in the waiting room, and otherwise none.
+spec fn if_waiting(today: Day?, number: Number?) -> Number? {
+  if (try today).booking(try number).is_waiting() { number } else { none }
+}
 
 spec fn Surgery.jaws(self) -> Jaws? { @visit?.jaws }
 
@@ -123,10 +134,13 @@ pub fn Surgery.empty_chair(self) -> Refusal {
 }
 
 pub fn Surgery.act(edit self, name: Str, action: Action) -> List<Event> {
-  // No command hurries the jaws, or gets in another player's way.
+  // No command hurries the jaws, or gets in another player's way. It can only free a minder, whose
+  // manticore has left the waiting room.
   claim if old @visit is not none { @jaws() == (old self).jaws() }
   claim @team.size == old @team.size
-  claim every seat, was in old @team { was.name == name or @team[seat] == was }
+  claim every seat, was in old @team {
+    was.name == name or @team[seat] == Dentist { ..was, minding: if_waiting(@day, was.minding) }
+  }
 
   // Nothing keeps a player from climbing out.
   claim if action == :climb_out { @team[(old self).seat_of(name)].is_out_within(max_depth) }
@@ -228,6 +242,8 @@ fn Surgery.close_day(edit self, name: Str) -> List<Event> {
 
 // Does what follows from a change to a day that was running.
 fn follow_day(today: Day, edit chair: Visit?, edit team: List<Dentist>) -> List<Event> {
+  claim every event in result { event is :stopped_minding(_, _) | :day_ended }
+
   if today.is_closed() and edit chair is some(visit) { visit.is_leaving = true }
   var events = release_minders(today, edit team)
   if not today.is_running() { events.push(:day_ended) }
@@ -252,6 +268,12 @@ fn stop_minding(edit dentist: Dentist) -> List<Event> {
 
 // Frees those whose manticore has left the waiting room.
 fn release_minders(today: Day, edit team: List<Dentist>) -> List<Event> {
+  claim every event in result { event is :stopped_minding(_, _) }
+  claim team.size == old team.size
+  claim every seat, was in old team {
+    team[seat] == Dentist { ..was, minding: if_waiting(today, was.minding) }
+  }
+
   var events = List<Event>()
   for edit dentist in team {
     number = dentist.minding else continue
@@ -302,11 +324,7 @@ pub fn Surgery.tick(edit self) -> List<Event> {
   }
 
   claim every event in result {
-    if event is :caught(who) {
-      (old self).jaws() is some(jaws)
-        and jaws.may_shut()
-        and any was in old @team { was.name == who and not was.is_out_within(1) }
-    }
+    if event is :caught(who) { (old self).is_too_late(who) }
   }
 
   // The teeth change by exactly the treatments that end now, and no job moves to another tooth.
@@ -349,6 +367,11 @@ pub fn Surgery.tick(edit self) -> List<Event> {
 }
 
 fn Surgery.tick_chair(edit self) -> List<Event> {
+  claim if old @visit?.temper.patience == 0 { @latest_visit() is some(now) and now.is_leaving }
+  claim every event in result {
+    if event is :caught(who) { (old self).is_too_late(who) }
+  }
+
   edit visit = @visit else return []
   var events = work(edit @team, edit visit)
   events += visit.tick(edit @rng)
@@ -368,6 +391,13 @@ fn Surgery.tick_chair(edit self) -> List<Event> {
   }
 
   events
+}
+
+// Whether the warning has run out, and this player is more than a second from safety.
+spec fn Surgery.is_too_late(self, name: Str) -> Bool {
+  @jaws() is some(jaws)
+    and jaws.may_shut()
+    and any dentist in @team { dentist.name == name and not dentist.is_out_within(1) }
 }
 
 spec fn ends_now(suspect: Trouble, visit: Visit, team: [Dentist]) -> Bool {
