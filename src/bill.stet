@@ -1,4 +1,5 @@
 // What a manticore pays as it leaves the chair.
+import ./mouth { Trouble }
 import ./visit { Visit }
 
 const gold_per_find = 3
@@ -7,7 +8,19 @@ const gold_per_wrong_guess = 5
 // `found` counts only the troubles that it arrived with, so that causing more earns nothing.
 pub data Bill { fee: Size, is_cured: Bool, found: Size, wrong_guesses: Size }
 
+// What a visit costs, going by its chart.
+pub spec fn price_on_chart(visit: Visit, fee: Int) -> Int {
+  chart = visit.chart
+  found = chart.on_arrival.count(trouble => chart.guesses.has(trouble))
+  wrong = chart.guesses.count(guess => not chart.troubles.has(guess))
+  is_in_pain = any trouble: Trouble { visit.mouth.has(trouble.tooth, trouble.ailment) }
+  owed = if is_in_pain { 3 * found } else { fee }
+  max(0, min(fee, owed - 5 * wrong))
+}
+
 pub fn Bill.new(visit: Visit, fee: Size) -> Bill {
+  claim result.total() == price_on_chart(visit, fee)
+
   chart = visit.chart
   Bill {
     fee,

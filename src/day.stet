@@ -1,6 +1,6 @@
 // A working day: its clock, and the four manticores that are booked for it.
 import random { Rng }
-import ./bill { Bill }
+import ./bill { Bill, price_on_chart }
 import ./dentist { Dentist }
 import ./event { Event, Refusal }
 import ./patient { Patient, patient_not_named }
@@ -28,6 +28,9 @@ pub data Booking {
 }
 
 pub fn Booking.fee(self) -> Size {
+  claim result
+    == (if @earlier_visit is none { [20, 30, 40, 60] } else { [10, 15, 20, 30] })[@number - 1]
+
   usual = usual_fees[@number - 1]
   if @earlier_visit is none { usual } else { usual / 2 }
 }
@@ -46,9 +49,25 @@ fn Booking.return_visit(self) -> Booking? {
   Booking { number: @number, patient, earlier_visit: visit }
 }
 
+// Whether this is a return visit just if that manticore left the chair in pain, and then has the
+// name and the mouth that it left with.
+pub spec fn Booking.is_day_after(self, was: Booking) -> Bool {
+  @place == :waiting(100)
+    and if was.place is :seen(visit) and not visit.is_cured() {
+      @earlier_visit == visit and @patient.name == visit.name and @patient.mouth == visit.mouth
+    } else {
+      @earlier_visit is none
+    }
+}
+
 pub fn Booking.is_waiting(self) -> Bool { @place is :waiting(_) }
 
 pub fn Booking.paid(self) -> Int {
+  claim result == if @place is :seen(visit) { price_on_chart(visit, @fee()) } else { 0 }
+
+  // Nobody is overcharged, and the team never pays a patient.
+  claim 0 <= result <= @fee()
+
   if @place is :seen(visit) { Bill(visit, @fee()).total() } else { 0 }
 }
 
@@ -67,6 +86,12 @@ pub type Day {
   }
 
 pub fn Day.new(yesterday: Day?, edit rng: Rng) -> Day {
+  claim result.seconds_left == 900
+  claim every booking in result.bookings { booking.place == :waiting(100) }
+  claim if yesterday is some(was) {
+    every at, booking in result.bookings { booking.is_day_after(was.bookings[at]) }
+  }
+
   // A newcomer doesn't take one of yesterday's names, or it would seem to have come back.
   var names = yesterday?.bookings.map(booking => booking.patient.name) else []
   var bookings = List<Booking>()
@@ -99,11 +124,23 @@ pub fn Day.is_running(self) -> Bool {
 
 // The fourth cure ends the day as it leaves, and so stops the clock.
 pub fn Day.bonus(self) -> Int {
+  claim result
+    == if every booking in @bookings { booking.place is :seen(visit) and visit.is_cured() } {
+      @seconds_left / 10
+    } else {
+      0
+    }
+
   are_all_cured = @bookings.all(booking => booking.place is :seen(visit) and visit.is_cured())
   if are_all_cured { @seconds_left / seconds_per_bonus_gold } else { 0 }
 }
 
-pub fn Day.takings(self) -> Int { @bookings.sum(booking => booking.paid()) + @bonus() }
+pub fn Day.takings(self) -> Int {
+  claim result
+    == @bonus() + @booking(1).paid() + @booking(2).paid() + @booking(3).paid() + @booking(4).paid()
+
+  @bookings.sum(booking => booking.paid()) + @bonus()
+}
 
 // The most that this day or any before it has taken.
 pub fn Day.best_takings(self) -> Int { max(@earlier_best, @takings()) }
@@ -124,6 +161,8 @@ pub fn Day.call(edit self, number: Number, edit rng: Rng) -> Visit {
 
 // Records that the manticore in the chair has left it, and returns what it pays.
 pub fn Day.discharge(edit self, visit: Visit) -> Bill {
+  claim @takings() == (old self).takings() + result.total() + @bonus()
+
   edit booking = @bookings.first_where(booked => booked.place is :in_chair)
     else panic("during a day, only its own manticores take the chair")
   booking.place = :seen(visit)

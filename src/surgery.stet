@@ -1,7 +1,7 @@
 // The whole game: a team, and the manticores that it sees. Time passes only by `tick`, and each
 // change returns the events that it caused.
 import random { Rng }
-import ./day { Day, Number }
+import ./day { Booking, Day, Number, Place }
 import ./dentist { Dentist, Depth, depth_of, max_depth }
 import ./event { Action, Event, Refusal }
 import ./jaws { Jaws }
@@ -67,6 +67,50 @@ pub type Surgery {
     dentist.minding == if_waiting(@day, dentist.minding)
       and (dentist.minding is none or (dentist.depth == 0 and dentist.job is none))
   }
+
+  // While a day runs, the chair is taken just when one of its manticores is down as being there.
+  claim if @day is some(today) and today.is_running() {
+    (@visit is not none) == any booking in today.bookings { booking.place is :in_chair }
+  }
+
+  // No two are down as being in the chair.
+  claim if @day is some(today) {
+    every one in today.bookings {
+      every other in today.bookings {
+        if one.place is :in_chair and other.place is :in_chair { one.number == other.number }
+      }
+    }
+  }
+
+  // A mouth changes only in the chair, and each visit goes into the ledger once, as it ended.
+  claim every method {
+    if old @day is some(was) {
+      @day is some(now) and every at in 0..4 {
+        if now.number == was.number {
+          now.bookings[at] == Booking { ..was.bookings[at], place: now.bookings[at].place }
+            and @may_move(old self, was.bookings[at], now.bookings[at].place)
+        } else {
+          not was.is_running() and now.bookings[at].is_day_after(was.bookings[at])
+        }
+      }
+    }
+  }
+
+// Whether a manticore may get to this place, as the surgery goes from `before` to this.
+spec fn Surgery.may_move(self, before: Surgery, booking: Booking, to: Place) -> Bool {
+  match (booking.place, to) {
+    (:waiting(patience), :in_chair) => {
+      before.visit is none
+        and @visit is some(visit)
+        and visit.name == booking.patient.name
+        and visit.mouth == booking.patient.mouth
+        and visit.temper.patience == patience
+    }
+    (:waiting(_), _) => to is not :seen(_)
+    (:in_chair, :seen(visit)) => @visit is none and @last_visit == visit
+    else => to == booking.place
+  }
+}
 
 spec fn can_all_finish(team: [Dentist], mouth: Mouth) -> Bool {
   every seat, dentist in team {
@@ -141,6 +185,9 @@ pub fn Surgery.act(edit self, name: Str, action: Action) -> List<Event> {
   claim every seat, was in old @team {
     was.name == name or @team[seat] == Dentist { ..was, minding: if_waiting(@day, was.minding) }
   }
+
+  // A refusal changes nothing.
+  claim if fails { identical(self, old self) }
 
   // Nothing keeps a player from climbing out.
   claim if action == :climb_out { @team[(old self).seat_of(name)].is_out_within(max_depth) }
@@ -293,6 +340,8 @@ fn Surgery.call(edit self, number: Number) -> List<Event> {
 }
 
 fn Surgery.practice(edit self) -> List<Event> {
+  proved require @day?.first_waiting() is none
+
   if @visit is not none { fail Refusal.chair_taken }
   patient = next_patient(edit @rng, @cures)
   @visit = Visit(patient, edit @rng)

@@ -32,7 +32,11 @@ pub fn Visit.new(patient: Patient, edit rng: Rng) -> Visit {
   }
 }
 
-pub fn Visit.is_cured(self) -> Bool { @mouth.troubles().is_empty() }
+pub fn Visit.is_cured(self) -> Bool {
+  claim result == every trouble: Trouble { not @mouth.has(trouble.tooth, trouble.ailment) }
+
+  @mouth.troubles().is_empty()
+}
 
 fn check_inside(dentist: Dentist) {
   if dentist.job is not none { fail Refusal.busy }
