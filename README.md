@@ -79,6 +79,16 @@ that follow. They don't cover the text on either side of that, or a call that pa
   exactly the team's guesses and finished treatments. Each is then marked found, missed or imagined,
   as that record says.
 
+**The working day**
+- The takings are exactly the bonus plus one bill for each manticore that has left the chair. Each
+  bill follows from the chart and the mouth as that visit ended, and is between 0 and the fee.
+- A mouth changes only in the chair. A manticore sits down with the mouth that it arrived with, and
+  the patience that it has left. Just those that left the chair in pain are booked for a return
+  visit, with the name and the mouth that they left with, at half the usual fee.
+- Closing time never shortens a warning: all that's said of the jaws above holds during a day too.
+- Nobody waits past closing time. A minder is outside, and the manticore that they mind is waiting.
+- A refused command changes nothing in the game.
+
 ## What's only tested
 - That a tick lasts at least a second, that the warning reaches each player's connection, and that
   their `out` is read and passed to the game, even behind a flood or while their news is unread.
@@ -89,7 +99,11 @@ that follow. They don't cover the text on either side of that, or a call that pa
 - Where the pressure threshold lies, which teeth a tap jars, how new mouths are made, and what
   costs or restores patience.
 - When a tap or a treatment is allowed, and how long a treatment takes.
-- That the chart lists nothing twice.
+- That the chart lists nothing twice, so that a bill counts nothing twice.
+- When `open`, `close`, `next` and `mind` are allowed, what ends minding, that the day's clock keeps
+  step with the game's, and the best takings. Random days are compared with a plain model for these.
+- That closing time makes the manticore in the chair get up, that a day's names differ, and that
+  nothing is numb on a return visit.
 - That any mouth can be cured in the end, and that a team which only reads the text can win.
 - That the rest of the server doesn't panic. Its few assumptions, such as that whoever acts is on
   the team, are checked at run time.
