@@ -61,8 +61,9 @@ None. The owner has settled the seven that were here, and their answers are unde
 - At closing time, those waiting go home, and the one in the chair gets up as if dismissed. A
   treatment that ends in second 900 still counts.
 - `close` makes it closing time now, so it leaves no seconds for a bonus. It's refused after that.
-- A day has four manticores, numbered 1 to 4, with different names and patience 100. New ones have
-  the four grades of mouth, mildest first, fees of 20, 30, 40 and 60, and no name from the day before.
+- A day has four manticores, numbered 1 to 4, with different first names and patience 100. New ones
+  have the four grades of mouth, mildest first, and fees of 20, 30, 40 and 60. None has the whole name
+  of a manticore from the day before.
 - At every eighth second of the day, each one that's waiting unminded loses 1 patience. At 0 it walks
   out, and everyone is told. The losses before that show only in the ledger.
 - `next N` calls that one with the patience that it has left, and `next` the lowest number waiting.

@@ -92,17 +92,20 @@ pub fn Day.new(yesterday: Day?, edit rng: Rng) -> Day {
     every at, booking in result.bookings { booking.is_day_after(was.bookings[at]) }
   }
 
+  returning = yesterday?.bookings.filter_map(booking => booking.return_visit()) else []
+
   // A newcomer doesn't take one of yesterday's names, or it would seem to have come back.
   var names = yesterday?.bookings.map(booking => booking.patient.name) else []
+  names += returning.map(booking => booking.patient.first_name())
   var bookings = List<Booking>()
   for at in 0..bookings_per_day {
-    if yesterday?.bookings[at].return_visit() is some(booking) {
+    if returning.first_where(booked => booked.number == at + 1) is some(booking) {
       bookings.push(booking)
       continue
     }
 
     patient = patient_not_named(edit rng, at, names)
-    names.push(patient.name)
+    names.push(patient.first_name())
     bookings.push(Booking { number: at + 1, patient })
   }
 

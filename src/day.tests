@@ -111,3 +111,16 @@ test "one that's cured or leaves from the waiting room is gone for good, even on
   expect day.bookings.all(booking => booking.latest_visit() is none)
   expect day.bookings.map(booking => booking.fee()) == [20, 30, 40, 60]
 }
+
+test "no two of a day share a first name, even if one has come back" (
+  seed: u64,
+  returning: Number,
+) {
+  var rng = random.new(seed)
+  var first = Day(none, edit rng)
+  dismiss(edit first, returning)
+  second = Day(first, edit rng)
+  for day in [first, second] {
+    expect Set.of(day.bookings.map(booking => booking.patient.first_name())).size == 4
+  }
+}

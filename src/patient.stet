@@ -19,6 +19,8 @@ const titles: List<Text> = [
 
 pub data Patient { name: Text, mouth: Mouth }
 
+pub fn Patient.first_name(self) -> Text { @name.cut(' ').0 }
+
 // Besides these, every mouth has one high tooth. The proud ones don't hurt until it's filed.
 data Difficulty { cavities: Size, proud_teeth: Size }
 
@@ -40,11 +42,12 @@ pub fn next_patient(edit rng: Rng, cures: Int) -> Patient {
   Patient { name, mouth: Mouth { roots, enamel, bite } }
 }
 
-// Makes up a manticore with none of these names. Its mouth is the kind that follows `grade` cures.
+// Makes up a manticore with none of these names, whether whole or first. Its mouth is the kind that
+// follows `grade` cures.
 pub fn patient_not_named(edit rng: Rng, grade: Int, taken: [Text]) -> Patient {
   loop {
     patient = next_patient(edit rng, grade)
-    if not taken.has(patient.name) { return patient }
+    if not taken.has(patient.name) and not taken.has(patient.first_name()) { return patient }
   }
 }
 

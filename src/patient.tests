@@ -27,3 +27,5 @@ test "a patient's proud teeth only start to hurt when the high one is filed" (se
     expect mouth.complaints().size == cavities + 1 + proud_teeth
   }
 }
+
+expect Patient { name: "Roxana the Peevish", mouth: mouth_from(0, 0) }.first_name() == "Roxana"
