@@ -290,6 +290,8 @@ fn Surgery.close_day(edit self, name: Str) -> List<Event> {
 // Does what follows from a change to a day that was running.
 fn follow_day(today: Day, edit chair: Visit?, edit team: List<Dentist>) -> List<Event> {
   claim every event in result { event is :stopped_minding(_, _) | :day_ended }
+  claim team.size == old team.size
+  claim every seat, was in old team { team[seat].depth == was.depth and team[seat].job == was.job }
 
   if today.is_closed() and edit chair is some(visit) { visit.is_leaving = true }
   var events = release_minders(today, edit team)
@@ -416,9 +418,21 @@ pub fn Surgery.tick(edit self) -> List<Event> {
 }
 
 fn Surgery.tick_chair(edit self) -> List<Event> {
+  // These repeat the claims of `tick` that are slow to prove in one piece.
   claim if old @visit?.temper.patience == 0 { @latest_visit() is some(now) and now.is_leaving }
   claim every event in result {
     if event is :caught(who) { (old self).is_too_late(who) }
+  }
+
+  claim @team.size == old @team.size
+  claim every seat, was in old @team {
+    every seconds: Int {
+      if was.is_out_within(seconds) { @team[seat].is_out_within(seconds - 1) }
+    }
+  }
+
+  claim every seat, dentist in @team {
+    dentist.treatment() is none or dentist.treatment() == (old @team)[seat].treatment()
   }
 
   edit visit = @visit else return []
