@@ -1,7 +1,10 @@
 # Notes
 
 ## Open questions
-None. The owner has settled the seven that were here, and their answers are under "Other rules".
+- Should `out` drop a treatment that the jaws leave no time for? A filling in row c and the climb
+  out take up to 14 seconds, and the warning lasts 12, so always finishing would break rule 3. For
+  now it's dropped, as "Climbing out" says. A longer warning wouldn't be enough by itself, since a
+  treatment can be started during one.
 
 ## Rules that must always hold
 1. Numbing a nerve silences exactly the teeth on its branches.
@@ -14,6 +17,8 @@ None. The owner has settled the seven that were here, and their answers are unde
 7. The takings are exactly the bonus plus one bill for each visit, as its chart says.
 8. A mouth changes only in the chair.
 9. Closing time never shortens a warning.
+10. A treatment that's finished after `out` takes effect exactly once, like any other.
+11. After `out`, a player needs no further command to get outside.
 
 ## Other rules
 ### Settled by the owner
@@ -25,6 +30,13 @@ None. The owner has settled the seven that were here, and their answers are unde
 - The warning doesn't overtake a player's unread news, and no talk is skipped. So someone on a slow
   link may be warned late, or dropped.
 - A server has one team, and nothing is saved when it stops.
+- Everyone is told of a walk-out. The patience lost before that shows only in the ledger.
+- `close` makes it closing time now, so it leaves no seconds for a bonus. It's refused after that.
+- A treatment that ends in second 900 of a day still counts.
+- An `out` that overtakes waiting lines cancels a `mind`, as it does a `climb`.
+- A day's manticores have different first names, and no new one has the whole name of a manticore
+  from the day before.
+- A team may copy a returning manticore's old chart, since that never pays more than a cure.
 
 ### The team and the chair
 - Anyone may take either side, call the next manticore or dismiss this one.
@@ -55,17 +67,26 @@ None. The owner has settled the seven that were here, and their answers are unde
 - Outside a day, `next` is unpaid practice, and those patients never return.
 - Every cure counts in the tally, and each of the first three makes later practice mouths worse.
 
+### Climbing out
+- `out` during a treatment lets the player finish it, and they start to climb as it ends. Everyone
+  is told at once, and until the climb, `look` lists them as "finishing" in their row.
+- Another `out` while finishing changes nothing, and only that player is answered.
+- An accepted `climb` to any row, even their own, drops the treatment and cancels the `out`. One
+  that's refused, as it is during a warning, or that `out` overtakes, does neither.
+- When a manticore gets up to leave, those who were finishing start to climb within a second. An
+  `out` that's typed after it has got up starts the climb at once.
+- `out` drops the treatment and starts the climb at once if finishing would get the player caught
+  when they could still escape, or if the jaws will shut before it ends. Everyone is told why.
+  Someone who is too late to escape either way still finishes, if there's time for that.
+
 ### The working day
 - Anyone may `open` a day when none is running and the chair is empty. Closing time is 900 seconds
   later, even if everyone disconnects. The day ends once the chair and the waiting room are empty.
-- At closing time, those waiting go home, and the one in the chair gets up as if dismissed. A
-  treatment that ends in second 900 still counts.
-- `close` makes it closing time now, so it leaves no seconds for a bonus. It's refused after that.
-- A day has four manticores, numbered 1 to 4, with different first names and patience 100. New ones
-  have the four grades of mouth, mildest first, and fees of 20, 30, 40 and 60. None has the whole name
-  of a manticore from the day before.
+- At closing time, those waiting go home, and the one in the chair gets up as if dismissed.
+- A day has four manticores, numbered 1 to 4, with patience 100. New ones have the four grades of
+  mouth, mildest first, and fees of 20, 30, 40 and 60.
 - At every eighth second of the day, each one that's waiting unminded loses 1 patience. At 0 it walks
-  out, and everyone is told. The losses before that show only in the ledger.
+  out.
 - `next N` calls that one with the patience that it has left, and `next` the lowest number waiting.
 - A player who is outside and not climbing may `mind` one waiting manticore. Several may mind the
   same one, and minding it again changes nothing.
