@@ -9,7 +9,12 @@ pub const max_depth = 3 * seconds_per_row
 // How far inside a player is, in seconds of climbing. 0 is outside.
 pub type Depth = Int where 0 <= it <= max_depth
 
-pub type Job = climbing(to: Depth) | treating(suspect: Trouble, seconds_left: Int)
+// What a player does once their treatment is over.
+pub type Afterward = stay | climb_out
+
+pub type Job =
+  | climbing(to: Depth)
+  | treating(suspect: Trouble, seconds_left: Int, afterward: Afterward)
 
 // `minding` is the waiting manticore that they're keeping company. Only someone outside can.
 pub data Dentist { name: Text, depth: Depth = 0, job: Job? = none, minding: Number? = none }
@@ -27,16 +32,19 @@ pub fn Dentist.is_watching(self) -> Bool { @is_outside() and @minding is none }
 pub spec fn Dentist.is_ready(self) -> Bool { @depth > 0 and @job is none }
 
 pub fn Dentist.is_treating(self, tooth: Tooth) -> Bool {
-  @job is :treating(suspect, _) and suspect.tooth == tooth
+  @job is :treating(suspect, _, _) and suspect.tooth == tooth
 }
 
+// Whether they've typed `out`, and are finishing a treatment first.
+pub fn Dentist.is_finishing(self) -> Bool { @job is :treating(_, _, :climb_out) }
+
 pub spec fn Dentist.treatment(self) -> Trouble? {
-  if @job is :treating(suspect, _) { suspect } else { none }
+  if @job is :treating(suspect, _, _) { suspect } else { none }
 }
 
 // Whether this treatment of theirs is in its last second.
-pub spec fn Dentist.is_finishing(self, suspect: Trouble) -> Bool {
-  @job is :treating(theirs, seconds_left) and theirs == suspect and seconds_left <= 1
+pub spec fn Dentist.is_about_to_end(self, suspect: Trouble) -> Bool {
+  @job is :treating(theirs, seconds_left, _) and theirs == suspect and seconds_left <= 1
 }
 
 // Whether they'll be outside in this many seconds, and stay there, with no further command.
@@ -55,15 +63,21 @@ pub fn Dentist.tick(edit self) -> Job? {
       @depth += (to - @depth).sign()
       if @depth != to { return none }
     }
-    :treating(suspect, seconds_left) => {
+    :treating(suspect, seconds_left, afterward) => {
       if seconds_left > 1 {
-        @job = :treating(suspect, seconds_left - 1)
+        @job = :treating(suspect, seconds_left - 1, afterward)
         return none
       }
     }
   }
 
-  @job.take()
+  @end_job()
+}
+
+// Returns the job that they had. If they were finishing it, they start to climb out.
+pub fn Dentist.end_job(edit self) -> Job? {
+  next: Job? = if @is_finishing() { :climbing(0) } else { none }
+  replace(edit @job, next)
 }
 
 test "a climb takes two seconds for each row" {

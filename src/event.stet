@@ -35,6 +35,7 @@ pub table Refusal | advice: Str {
   jaws_closing    | "Not now: the jaws are closing, and the only way to climb is `out`."
   jaws_shut       | "The jaws are shut. Give it a moment."
   already_there   | "You're already there."
+  on_the_way      | "You're already on your way out, as soon as this tooth is done."
   busy            | "Your hands are full. Wait a moment."
   not_inside      | "You can't reach from out here. Try `climb a`."
   wrong_row       | "You can't reach that tooth. `climb` to its row first."
@@ -66,6 +67,7 @@ pub type Event =
   | dismissed(who: Text)
   | began(who: Text, job: Job)
   | finished(who: Text, job: Job)
+  | will_finish(who: Text, tooth: Tooth)
   | tapped(who: Text, tooth: Tooth, felt: List<Complaint>)
   | numbed(who: Text, nerve: Nerve)
   | woke(who: Text, nerve: Nerve)

@@ -515,6 +515,110 @@ fn ask(player: Str, line: Str) -> Text {
   send(player, line)
 }
 
+// Ann and Bob are outside a mouth with a cavity in a4 and a pressure point at b7, both on red1a.
+fn with_roxana(scenario: fn()) {
+  with_server(() => {
+    join(["ann", "bob"])
+    _ = send("ann", "next")
+    scenario()
+  }, seed: 7)
+}
+
+// As `await_text`, where the text has to come with this tick from now.
+fn await_in(seconds: Int, player: Str, wanted: Str) -> Text {
+  start = Clock.monotonic()
+  heard = await_text(player, wanted)
+  expect (Clock.monotonic() - start).ms().ceil_div(1000) == seconds
+  heard
+}
+
+test "`out` lets a player finish their filling, and then they climb out" with scenarios {
+  with_roxana(() => {
+    climb("ann", "a")
+    _ = send("ann", "numb red1a\nfill a4")
+    _ = receive("bob")
+    wait(2600ms)
+    expect send("ann", "out") == "ann will finish a4, and then climb out.\n"
+    expect receive("bob") == "ann will finish a4, and then climb out.\n"
+    expect send("bob", "look").contains("Team: ann finishing in row a, bob outside.")
+    heard = await_in(5, "ann", "ann starts to climb out.")
+    expect heard.starts_with("ann has filled a4") and not heard.contains("HOWLS")
+    expect send("bob", "look").contains("Team: ann climbing out, bob outside.")
+    expect await_in(2, "ann", "nothing hurts")
+      == "ann is outside, dripping.\nWith red1a numb, it shrugs: nothing hurts.\n"
+  })
+}
+
+test "repeating `out` while finishing changes nothing, and the team hears it once" with scenarios {
+  with_roxana(() => {
+    climb("ann", "b")
+    reply = send("ann", "numb red1a\nfile b7\nout\nout\nclimb out")
+    expect reply.count("You're already on your way") == 2
+    var heard = await_in(4, "bob", "ann has filed") + receive("bob")
+    heard += await_in(4, "bob", "ann is outside")
+    expect heard.count("ann will finish b7") == 1 and not heard.contains("already")
+    expect heard.count("ann has filed b7 down a notch.") == 1
+  })
+}
+
+test "someone who is finishing has full hands, keeps the tooth, and can hurt it" with scenarios {
+  with_roxana(() => {
+    for player in ["bob", "ann"] { climb(player, "a") }
+    _ = send("ann", "numb red1a\nfill a4")
+    wait(3s)
+    _ = send("ann", "out")
+    expect ask("ann", "tap a3") == "Your hands are full. Wait a moment.\n"
+    expect ask("bob", "fill a4") == "Someone is already working on that tooth.\n"
+    _ = send("bob", "wake red1a")
+    wait(3s)
+    expect ask("bob", "look").contains("[patience 96]")
+    expect await_text("bob", "It HOWLS").contains("a notch taller. [patience 84]")
+    _ = await_text("bob", "ann is outside")
+    expect send("bob", "look").contains("Team: ann outside, bob in row a.")
+  })
+}
+
+test "a climb to a row abandons the tooth, and cancels the `out`" with scenarios {
+  row = each("a", "b")
+  with_roxana(() => {
+    climb("ann", "a")
+    expect send("ann", "help").contains("abandons a wrong tooth")
+    _ = send("ann", "fill a2\nout")
+    climb("ann", row)
+    wait(15s)
+    view = ask("bob", "look")
+    expect view.contains("ann in row {row}") and not view.contains("a2+")
+    _ = send("bob", "dismiss")
+    _ = await_text("bob", "You found 0 of 2 troubles, with 0 wrong guesses.")
+  })
+}
+
+test "a manticore that gets up ends the treatment, and whoever typed `out` climbs" with scenarios {
+  with_roxana(() => {
+    climb("ann", "a")
+    _ = send("ann", "fill a4\nout")
+    wait(2s)
+    _ = send("bob", "dismiss")
+    _ = await_in(1, "bob", "ann starts to climb out.")
+    heard = await_text("bob", "cured so far")
+    expect heard.contains("ann is outside") and not heard.contains("still inside")
+    expect heard.contains("a4     (missed)    cavity     a1       still hurts")
+  })
+}
+
+test "free hands climb out at once, and nobody climbs out without asking" with scenarios {
+  with_roxana(() => {
+    climb("ann", "a")
+    expect send("ann", "out") == "ann starts to climb out.\n"
+    _ = await_in(2, "ann", "ann is outside")
+    climb("ann", "a")
+    _ = send("ann", "fill a4")
+    _ = await_text("ann", "ann has filled a4")
+    wait(5s)
+    expect ask("bob", "look").contains("Team: ann in row a, bob outside.")
+  })
+}
+
 // Returns a manticore's line in the ledger.
 fn entry(number: Int) -> Text {
   ledger = ask("ann", "day")

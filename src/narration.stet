@@ -28,6 +28,7 @@ fn describe(event: Event) -> Text {
     :dismissed(who) => "{who} unties the bib. That's all for today."
     :began(who, job) => describe_start(who, job)
     :finished(who, job) => describe_finish(who, job)
+    :will_finish(who, tooth) => "{who} will finish {tooth_name(tooth)}, and then climb out."
     :tapped(who, tooth, felt) => {
       reaction = if felt.is_empty() { "Tink. Nothing." } else { "The whole jaw flinches!" }
       "{who} taps {tooth_name(tooth)}. {reaction}"
@@ -66,7 +67,7 @@ fn describe(event: Event) -> Text {
 fn describe_start(who: Str, job: Job) -> Text {
   match job {
     :climbing(to) => "{who} starts to climb {views.heading(to)}."
-    :treating(suspect, seconds) => {
+    :treating(suspect, seconds, _) => {
       verb = if suspect.ailment == :cavity { "fill" } else { "file" }
       "{who} starts to {verb} {tooth_name(suspect.tooth)}. It will take {seconds} seconds."
     }
@@ -81,7 +82,7 @@ fn describe_finish(who: Str, job: Job) -> Text {
       some(:b) => "{who} is in row b, beside most of a helmet."
       some(:c) => "{who} is in row c, under the swinging uvula."
     }
-    :treating(suspect, _) => match suspect.ailment {
+    :treating(suspect, _, _) => match suspect.ailment {
       :cavity => "{who} has filled {tooth_name(suspect.tooth)}, which now stands a notch taller."
       :pressure => "{who} has filed {tooth_name(suspect.tooth)} down a notch."
     }
@@ -94,7 +95,7 @@ fn patience_after(event: Event, surgery: Surgery) -> Text {
   match event {
     :tapped(_, _, _)
         | :numbed(_, _)
-        | :finished(_, :treating(_, _))
+        | :finished(_, :treating(_, _, _))
         | :soothed(_, _, _)
         | :shut => {
       " [patience {visit.temper.patience}]"
@@ -120,7 +121,7 @@ fn follow_up(event: Event, surgery: Surgery, listener: Dentist) -> List<Text> {
     :arrived(_) => ["Its nerves:", views.nerves(visit.mouth), views.look(surgery, listener)]
     :finished(who, :climbing(0)) if who == listener.name => views.signs(visit)
     :stopped_minding(who, _) if who == listener.name and listener.job is none => views.signs(visit)
-    :finished(_, :treating(_, _)) => [views.bite(visit.mouth)] + complaints(visit, listener)
+    :finished(_, :treating(_, _, _)) => [views.bite(visit.mouth)] + complaints(visit, listener)
     :numbed(_, _) if not surgery.team.any(dentist => dentist.is_watching()) => {
       ["Did that help? Someone will have to climb `out` and see."]
     }

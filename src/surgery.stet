@@ -253,7 +253,7 @@ pub fn Surgery.act(edit self, name: Str, action: Action) -> List<Event> {
     :call(number) => @call(number)
     :mind(number) => @mind(seat, number)
     :climb_out if @team[seat].minding is not none => stop_minding(edit @team[seat])
-    :climb_out => climb(edit @team[seat], 0)
+    :climb_out => climb_out(edit @team[seat], @visit)
     :climb(row) => {
       visit = @visit else fail @empty_chair()
       if visit.jaws.phase == :closing { fail Refusal.jaws_closing }
@@ -354,6 +354,16 @@ fn climb(edit dentist: Dentist, to: Depth) -> List<Event> {
   if dentist.depth == to and dentist.job is none { fail Refusal.already_there }
   dentist.job = :climbing(to)
   [:began(dentist.name, :climbing(to))]
+}
+
+// Someone who is treating a tooth finishes it first, if the manticore will let them.
+fn climb_out(edit dentist: Dentist, chair: Visit?) -> List<Event> {
+  if dentist.is_finishing() { fail Refusal.on_the_way }
+  :treating(suspect, seconds_left, _) = dentist.job else return climb(edit dentist, 0)
+  visit = chair else panic("a treatment needs a manticore in the chair")
+  if visit.is_leaving { return climb(edit dentist, 0) }
+  dentist.job = :treating(suspect, seconds_left, :climb_out)
+  [:will_finish(dentist.name, suspect.tooth)]
 }
 
 // Lets a second pass. The team moves first, so the warning's last second counts.
@@ -464,7 +474,7 @@ spec fn Surgery.is_too_late(self, name: Str) -> Bool {
 }
 
 spec fn ends_now(suspect: Trouble, visit: Visit, team: [Dentist]) -> Bool {
-  not visit.is_leaving and any dentist in team { dentist.is_finishing(suspect) }
+  not visit.is_leaving and any dentist in team { dentist.is_about_to_end(suspect) }
 }
 
 // Whether each tooth has had the treatment that this team was finishing on it, and no other.
@@ -496,10 +506,16 @@ fn work(edit team: List<Dentist>, edit visit: Visit) -> List<Event> {
           or ends_now(suspect, old visit, (old team)[..seat]))
     }
 
-    if visit.is_leaving and dentist.job is :treating(_, _) { dentist.job = none }
-    job = dentist.tick() else continue
-    events.push(:finished(dentist.name, job))
-    if job is :treating(suspect, _) { events += visit.finish_treatment(suspect) }
+    was_finishing = dentist.is_finishing()
+    if visit.is_leaving and dentist.job is :treating(_, _, _) {
+      _ = dentist.end_job()
+    } else {
+      job = dentist.tick() else continue
+      events.push(:finished(dentist.name, job))
+      if job is :treating(suspect, _, _) { events += visit.finish_treatment(suspect) }
+    }
+
+    if was_finishing { events.push(:began(dentist.name, :climbing(0))) }
   }
 
   events

@@ -92,7 +92,7 @@ test "filing takes 4 seconds and filling 8, and only then does that one tooth ch
 
   expected.bite.heights[at("b3")] = if ailment == :cavity { :proud } else { :low }
   if ailment == :cavity { expected.enamel[at("b3")] = :filled }
-  expect surgery.tick() is [:finished("ann", :treating(done, _)), ..]
+  expect surgery.tick() is [:finished("ann", :treating(done, _, _)), ..]
     and done == trouble("b3", ailment)
   expect in_chair(surgery).mouth == expected
 }
@@ -107,11 +107,12 @@ test "a tooth takes one dentist, one filling, and no filing past a stump" {
   expect surgery.act("bob", :treat(trouble("a2", :cavity))) fails :already_filled
 }
 
-test "climbing out drops a job, and a swallow wakes every nerve" {
+test "climbing to a row drops a job, and a swallow wakes every nerve" {
   var surgery = sample_surgery()
   send_in(edit surgery, "ann", :a)
   _ = surgery.act("ann", :attend(:numb(:red)))
   _ = surgery.act("ann", :treat(trouble("a2", :cavity)))
+  _ = surgery.act("ann", :climb(each(Row.all)))
   _ = surgery.act("ann", :climb_out)
   expect not wait(edit surgery, 61).has(:shut) and in_chair(surgery).mouth.is_numb(at("a2"))
   expect surgery.tick() == [:shut] and in_chair(surgery).mouth == sample_mouth()
@@ -242,6 +243,42 @@ test "once patience has run out, it's too late to soothe" {
   expect surgery.tick() == [:fed_up, :closing(true)]
 }
 
+test "a treatment that's finished after `out` does just what it would have done without" {
+  row = each(Row.all)
+  suspect = Trouble { tooth: row.tooth(1), ailment: each(mouth.Ailment.all) }
+  var going = sample_surgery()
+  send_in(edit going, "ann", row)
+  if each(true, false) { _ = going.act("ann", :attend(:numb(:red))) }
+  _ = going.act("ann", :treat(suspect))
+  _ = wait(edit going, each(0..if suspect.ailment == :cavity { 8 } else { 4 }))
+
+  var staying = copy going
+  expect going.act("ann", :climb_out) == [:will_finish("ann", suspect.tooth)]
+  while staying.dentist("ann").job is not none {
+    expect going.act("ann", :climb_out) fails :on_the_way
+    var expected = staying.tick()
+    if expected.first() == :finished("ann", :treating(suspect, 1, :stay)) {
+      expected[0] = :finished("ann", :treating(suspect, 1, :climb_out))
+      expected.push(:began("ann", :climbing(0)))
+    }
+
+    expect going.tick() == expected
+  }
+
+  expect wait(edit going, depth_of(row) - 1) == []
+  expect going.tick() == [:finished("ann", :climbing(0))]
+  _ = wait(edit staying, depth_of(row))
+  expect going.visit == staying.visit and staying.dentist("ann").depth == depth_of(row)
+}
+
+test "`out` doesn't wait for a treatment once the manticore has got up" {
+  var surgery = sample_surgery()
+  send_in(edit surgery, "ann", :a)
+  _ = surgery.act("ann", :treat(trouble("a2", :cavity)))
+  _ = surgery.act("bob", :attend(:dismiss))
+  expect surgery.act("ann", :climb_out) == [:began("ann", :climbing(0))]
+}
+
 // Ann and Bob are outside, at the start of day 1.
 fn opened_surgery() -> Surgery {
   var surgery = Surgery(7)
@@ -338,7 +375,7 @@ fn Spectator.watch(edit self, surgery: Surgery, events: [Event]) {
       :arrived(_) => self = Spectator { troubles: Set.of(in_chair(surgery).mouth.troubles()) }
       :closing(_) => @seconds_since_warning = 0
       :shut => expect @seconds_since_warning.take() == 12
-      :guessed(_, suspect) | :finished(_, :treating(suspect, _)) => @guesses.add(suspect)
+      :guessed(_, suspect) | :finished(_, :treating(suspect, _, _)) => @guesses.add(suspect)
       :departed(_, _) => @check_chart(surgery.last_visit else panic("it left no chart"))
       else => {}
     }

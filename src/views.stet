@@ -71,6 +71,7 @@ fn whereabouts(dentist: Dentist) -> Text {
   if dentist.job is :climbing(to) { return "{dentist.name} climbing {heading(to)}" }
   if dentist.minding is some(number) { return "{dentist.name} minding number {number}" }
   row = row_at(dentist.depth) else return "{dentist.name} outside"
+  if dentist.is_finishing() { return "{dentist.name} finishing in row {row.name}" }
   "{dentist.name} in row {row.name}"
 }
 

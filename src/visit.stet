@@ -111,7 +111,7 @@ pub fn Visit.begin_treatment(self, edit dentist: Dentist, suspect: Trouble) -> L
     fail if suspect.ailment == :cavity { Refusal.already_filled } else { Refusal.only_a_stump }
   }
 
-  job = Job.treating(suspect, seconds_to_treat(suspect.ailment))
+  job = Job.treating(suspect, seconds_to_treat(suspect.ailment), :stay)
   dentist.job = job
   [:began(dentist.name, job)]
 }
