@@ -23,7 +23,7 @@ Anywhere
   next [NUMBER]      call in a manticore, which outside a day is unpaid practice
   climb ROW          climb to row a, b or c, at 2 seconds a row
                      (any row, even your own, abandons a wrong tooth at once)
-  out                finish the tooth that you're treating, and climb out
+  out                finish your tooth if the jaws leave time, and climb out
   say WORDS          talk to the team
   look               see the mouth and the team
   nerves             see which teeth are on which nerves

@@ -1,5 +1,5 @@
 // The cycle of swallows, a second at a time.
-import ./dentist { max_depth }
+import ./dentist { Depth, max_depth }
 
 pub const warning_seconds = 12
 const gulping_seconds = 12
@@ -27,6 +27,14 @@ pub fn Jaws.seconds_until_shut(self) -> Int? {
     :closing => @seconds_left
     :relaxed | :shut => none
   }
+}
+
+// Whether someone this deep can work for this long before they climb out. The work has to end by
+// the time the jaws shut, and mustn't cost them an escape that they could still make.
+pub fn Jaws.leave_time_to_finish(self, work_seconds: Int, depth: Depth) -> Bool {
+  until_shut = @seconds_until_shut() else return true
+  can_escape = depth <= until_shut
+  work_seconds <= if can_escape { until_shut - depth } else { until_shut }
 }
 
 pub spec fn Jaws.may_shut(self) -> Bool {

@@ -619,6 +619,32 @@ test "free hands climb out at once, and nobody climbs out without asking" with s
   })
 }
 
+test "when a team answers the warning together, those with time finish, and all escape"
+    with scenarios {
+  with_roxana(() => {
+    join(["cat"])
+    team: List<(Str, Str)> = [("ann", "c1"), ("bob", "a4"), ("cat", "a1")]
+    for (player, tooth) in team { climb(player, tooth[..1]) }
+    _ = await_text("ann", "!!")
+    _ = tasks.map(team, ((player, tooth)) => send(player, "fill {tooth}"))
+    join(["dan"])
+    _ = simulate(only: [], () => tasks.map(team, ((player, _)) => send(player, "out\nclimb b")))
+    heard = await_text("dan", "creak open")
+    expect heard.contains("The jaws won't wait, so ann abandons c1.\nann starts to climb out.\n")
+    expect heard.count("has filled a") == 2 and not heard.contains("has filled c1")
+    expect heard.count("is outside, dripping") == 3 and not heard.contains("still inside")
+  })
+}
+
+test "an `out` that overtakes a flood still finishes the tooth" with scenarios {
+  with_roxana(() => {
+    climb("ann", "a")
+    expect send("ann", "fill a4\n{"say x\n".repeat(500)}climb b\nout")
+      .contains("ann will finish a4")
+    expect await_in(10, "bob", "ann is outside").count("ann has filled a4") == 1
+  })
+}
+
 // Returns a manticore's line in the ledger.
 fn entry(number: Int) -> Text {
   ledger = ask("ann", "day")

@@ -362,6 +362,10 @@ fn climb_out(edit dentist: Dentist, chair: Visit?) -> List<Event> {
   :treating(suspect, seconds_left, _) = dentist.job else return climb(edit dentist, 0)
   visit = chair else panic("a treatment needs a manticore in the chair")
   if visit.is_leaving { return climb(edit dentist, 0) }
+  if not visit.jaws.leave_time_to_finish(seconds_left, dentist.depth) {
+    return [Event.no_time_to_finish(dentist.name, suspect.tooth)] + climb(edit dentist, 0)
+  }
+
   dentist.job = :treating(suspect, seconds_left, :climb_out)
   [:will_finish(dentist.name, suspect.tooth)]
 }

@@ -279,6 +279,64 @@ test "`out` doesn't wait for a treatment once the manticore has got up" {
   expect surgery.act("ann", :climb_out) == [:began("ann", :climbing(0))]
 }
 
+// Ann has been treating a tooth for `spent` seconds, and the jaws shut in `until_shut`.
+fn mid_treatment(row: Row, ailment: mouth.Ailment, spent: Int, until_shut: Int) -> Surgery {
+  var surgery = sample_surgery()
+  _ = surgery.act("ann", :climb(row))
+  _ = wait(edit surgery, 64 - until_shut - spent)
+  _ = surgery.act("ann", :treat(Trouble { tooth: row.tooth(0), ailment }))
+  _ = wait(edit surgery, spent)
+  surgery
+}
+
+fn has_treatment(events: [Event]) -> Bool {
+  events.any(event => event is :finished(_, :treating(_, _, _)))
+}
+
+test "near a swallow, `out` finishes just the treatments that cost nobody their escape" {
+  row = each(Row.all)
+  (ailment, seconds) = each((mouth.Ailment.pressure, 4), (mouth.Ailment.cavity, 8))
+  for spent in 0..seconds {
+    for until_shut in 1..=26 {
+      var surgery = mid_treatment(row, ailment, spent, until_shut)
+
+      // Play out both choices by hand, to see how each would end.
+      var hasty = copy surgery, thorough = copy surgery
+      hasty.team[0].job = :climbing(0)
+      is_doomed = wait(edit hasty, until_shut).has(:caught("ann"))
+      var outcome = wait(edit thorough, seconds - spent)
+      if not thorough.dentist("ann").is_outside() { _ = thorough.act("ann", :climb_out) }
+      outcome += wait(edit thorough, 6)
+      should_finish = has_treatment(outcome) and outcome.has(:caught("ann")) == is_doomed
+
+      reply = surgery.act("ann", :climb_out)
+      events = wait(edit surgery, until_shut)
+      expect (reply is [:will_finish(_, _)]) == should_finish
+      expect has_treatment(events) == should_finish and events.has(:caught("ann")) == is_doomed
+      expect surgery.dentist("ann") == Dentist { name: "ann" }
+    }
+  }
+}
+
+test "someone who is finishing escapes, whenever the manticore gets up and for whatever reason" {
+  is_dismissed = each(true, false)
+  for until_shut in 6..=26 {
+    for delay in 0..min(until_shut, 9) {
+      var surgery = mid_treatment(:c, :cavity, 0, until_shut)
+      var events = surgery.act("ann", :climb_out) + wait(edit surgery, delay)
+      if is_dismissed {
+        _ = surgery.act("bob", :attend(:dismiss))
+      } else if edit surgery.visit is some(visit) {
+        visit.temper.patience = 0
+      }
+
+      while surgery.visit is not none { events += surgery.tick() }
+      expect events.count(event => event == :began("ann", :climbing(0))) == 1
+      expect not events.has(:caught("ann"))
+    }
+  }
+}
+
 // Ann and Bob are outside, at the start of day 1.
 fn opened_surgery() -> Surgery {
   var surgery = Surgery(7)
