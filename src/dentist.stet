@@ -9,12 +9,15 @@ pub const max_depth = 3 * seconds_per_row
 // How far inside a player is, in seconds of climbing. 0 is outside.
 pub type Depth = Int where 0 <= it <= max_depth
 
+// How much of a treatment is left. A filling is the longest.
+pub type WorkSeconds = Int where 1 <= it <= 8
+
 // What a player does once their treatment is over.
 pub type Afterward = stay | climb_out
 
 pub type Job =
   | climbing(to: Depth)
-  | treating(suspect: Trouble, seconds_left: Int, afterward: Afterward)
+  | treating(suspect: Trouble, seconds_left: WorkSeconds, afterward: Afterward)
 
 // `minding` is the waiting manticore that they're keeping company. Only someone outside can.
 pub data Dentist { name: Text, depth: Depth = 0, job: Job? = none, minding: Number? = none }
@@ -42,6 +45,10 @@ pub spec fn Dentist.treatment(self) -> Trouble? {
   if @job is :treating(suspect, _, _) { suspect } else { none }
 }
 
+pub spec fn Dentist.work_left(self) -> Int {
+  if @job is :treating(_, seconds_left, _) { seconds_left } else { 0 }
+}
+
 // Whether this treatment of theirs is in its last second.
 pub spec fn Dentist.is_about_to_end(self, suspect: Trouble) -> Bool {
   @job is :treating(theirs, seconds_left, _) and theirs == suspect and seconds_left <= 1
@@ -49,7 +56,9 @@ pub spec fn Dentist.is_about_to_end(self, suspect: Trouble) -> Bool {
 
 // Whether they'll be outside in this many seconds, and stay there, with no further command.
 pub spec fn Dentist.is_out_within(self, seconds: Int) -> Bool {
-  (@depth == 0 and @job is none) or (@depth <= seconds and @job == :climbing(0))
+  (@depth == 0 and @job is none)
+    or (@depth <= seconds and @job == :climbing(0))
+    or (@work_left() + @depth <= seconds and @job is :treating(_, _, :climb_out))
 }
 
 // Lets a second pass, and returns the job if that finished it.

@@ -62,6 +62,11 @@ pub type Surgery {
   // Each treatment that's under way has its tooth to itself, and can be finished.
   claim if @visit is some(visit) { can_all_finish(@team, visit.mouth) }
 
+  // Finishing a treatment never costs anyone an escape that they could make by climbing at once.
+  claim every dentist in @team {
+    if dentist.is_finishing() and dentist.depth <= @time_to_escape() { @is_escaping(dentist) }
+  }
+
   // A minder is outside and not climbing, and their manticore is waiting.
   claim every dentist in @team {
     dentist.minding == if_waiting(@day, dentist.minding)
@@ -139,6 +144,17 @@ spec fn Surgery.countdown(self) -> Int? {
   if is_announced { visit.jaws.seconds_until_shut() } else { none }
 }
 
+// The time that's left for getting out. With no swallow on its way, there's time for a whole
+// filling and the longest climb.
+spec fn Surgery.time_to_escape(self) -> Int { @jaws()?.seconds_until_shut() else (8 + max_depth) }
+
+// Whether they'll be out in time with no further command. A manticore that has got up may shut its
+// jaws sooner, but it ends their treatment on the next tick.
+spec fn Surgery.is_escaping(self, dentist: Dentist) -> Bool {
+  dentist.is_out_within(@time_to_escape())
+    or (dentist.is_finishing() and @visit?.is_leaving == true and dentist.depth < @time_to_escape())
+}
+
 // A manticore arrives with its jaws relaxed, and can only leave once they could have shut.
 spec fn is_fair(before: Jaws?, after: Jaws?) -> Bool {
   was = before else return after is none or after?.phase == :relaxed
@@ -189,8 +205,30 @@ pub fn Surgery.act(edit self, name: Str, action: Action) -> List<Event> {
   // A refusal changes nothing.
   claim if fails { identical(self, old self) }
 
-  // Nothing keeps a player from climbing out.
-  claim if action == :climb_out { @team[(old self).seat_of(name)].is_out_within(max_depth) }
+  // Nothing keeps a player from climbing out, and only their own treatment delays it.
+  claim if action == :climb_out {
+    @team[(old self).seat_of(name)].is_out_within((old self).dentist(name).work_left() + max_depth)
+  }
+
+  // Whoever has time for the climb alone escapes by typing `out`, whatever they were doing.
+  claim if action == :climb_out and (old self).dentist(name).depth <= (old self).time_to_escape() {
+    @is_escaping(@team[(old self).seat_of(name)])
+  }
+
+  // If there's time for their treatment too, `out` leaves it running as it was.
+  claim if action == :climb_out and old @visit?.is_leaving == false {
+    was = (old self).dentist(name)
+    if was.job is :treating(suspect, left, _) and left + was.depth <= (old self).time_to_escape() {
+      @team[(old self).seat_of(name)]
+        == Dentist { ..was, job: :treating(suspect, left, :climb_out) }
+    }
+  }
+
+  // Repeating it is refused, and an accepted climb replaces both the treatment and the `out`.
+  claim if action == :climb_out and (old self).dentist(name).is_finishing() { fails }
+  claim if succeeds and action is :climb(row) {
+    @team[(old self).seat_of(name)].job == :climbing(depth_of(row))
+  }
 
   // Only their own `climb` turns them back, so a line that `out` overtook can't.
   claim if action is not :climb(_) {
@@ -198,6 +236,12 @@ pub fn Surgery.act(edit self, name: Str, action: Action) -> List<Event> {
       every seconds: Int {
         if was.is_out_within(seconds) { @team[seat].is_out_within(seconds) }
       }
+    }
+  }
+
+  claim if action is not :climb(_) {
+    every seat, was in old @team {
+      if (old self).is_escaping(was) { @is_escaping(@team[seat]) }
     }
   }
 
@@ -222,9 +266,15 @@ pub fn Surgery.act(edit self, name: Str, action: Action) -> List<Event> {
 
   // `fill` and `file` start work on the tooth that was named, and nothing else starts any.
   claim if succeeds and action is :treat(suspect) {
-    @team[(old self).seat_of(name)].treatment() == suspect
+    @team[(old self).seat_of(name)].job is :treating(begun, _, :stay) and begun == suspect
   } else {
-    every seat, dentist in @team { dentist.treatment() is none or dentist == (old @team)[seat] }
+    every seat, was in old @team {
+      @team[seat].treatment() is none
+        or @team[seat] == was
+        or (action == :climb_out
+          and was.job is :treating(theirs, left, _)
+          and @team[seat] == Dentist { ..was, job: :treating(theirs, left, :climb_out) })
+    }
   }
 
   // Of all the commands, only `guess` writes on the chart, and it always does.
@@ -392,6 +442,16 @@ pub fn Surgery.tick(edit self) -> List<Event> {
     if event is :caught(who) { (old self).is_too_late(who) }
   }
 
+  // Whoever is escaping goes on escaping, whatever the manticore does.
+  claim every seat, was in old @team {
+    if (old self).is_escaping(was) { @is_escaping(@team[seat]) }
+  }
+
+  // Each treatment counts down, and is gone once it has ended, so it can't take effect again.
+  claim if old @visit is some(visit) and @visit is some(now) and now.jaws.phase != :shut {
+    every seat, was in old @team { has_worked_a_second(@team[seat], was, visit) }
+  }
+
   // The teeth change by exactly the treatments that end now, and no job moves to another tooth.
   claim if old @visit is some(was) {
     @latest_visit() is some(now) and shows_work(now.mouth, was, old @team)
@@ -449,6 +509,14 @@ fn Surgery.tick_chair(edit self) -> List<Event> {
     dentist.treatment() is none or dentist.treatment() == (old @team)[seat].treatment()
   }
 
+  claim every seat, was in old @team {
+    if (old self).is_escaping(was) { @is_escaping(@team[seat]) }
+  }
+
+  claim if old @visit is some(visit) and @visit is some(now) and now.jaws.phase != :shut {
+    every seat, was in old @team { has_worked_a_second(@team[seat], was, visit) }
+  }
+
   edit visit = @visit else return []
   var events = work(edit @team, edit visit)
   events += visit.tick(edit @rng)
@@ -472,9 +540,22 @@ fn Surgery.tick_chair(edit self) -> List<Event> {
 
 // Whether the warning has run out, and this player is more than a second from safety.
 spec fn Surgery.is_too_late(self, name: Str) -> Bool {
-  @jaws() is some(jaws)
-    and jaws.may_shut()
-    and any dentist in @team { dentist.name == name and not dentist.is_out_within(1) }
+  @jaws() is some(jaws) and jaws.may_shut() and any dentist in @team {
+    dentist.name == name and not dentist.is_out_within(1) and not @is_escaping(dentist)
+  }
+}
+
+// Whether a treatment has gone on for a second, or else given way to what its dentist asked for.
+spec fn has_worked_a_second(now: Dentist, was: Dentist, visit: Visit) -> Bool {
+  :treating(suspect, left, afterward) = was.job else return now.treatment() is none
+  now.depth == was.depth
+    and if left > 1 and not visit.is_leaving {
+      now.job == :treating(suspect, left - 1, afterward)
+    } else if afterward == :climb_out {
+      now.job == :climbing(0)
+    } else {
+      now.job is none
+    }
 }
 
 spec fn ends_now(suspect: Trouble, visit: Visit, team: [Dentist]) -> Bool {
@@ -500,9 +581,12 @@ fn work(edit team: List<Dentist>, edit visit: Visit) -> List<Event> {
   claim never panics
   claim can_all_finish(team, visit.mouth)
   claim shows_work(visit.mouth, old visit, old team)
+  claim team.size == old team.size
+  claim every seat, was in old team { has_worked_a_second(team[seat], was, old visit) }
 
   var events = List<Event>()
   for seat, edit dentist in team {
+    invariant every done in 0..seat { has_worked_a_second(team[done], (old team)[done], old visit) }
     invariant shows_work(visit.mouth, old visit, (old team)[..seat])
     invariant every suspect: Trouble {
       visit.chart.guesses.has(suspect)
@@ -510,18 +594,24 @@ fn work(edit team: List<Dentist>, edit visit: Visit) -> List<Event> {
           or ends_now(suspect, old visit, (old team)[..seat]))
     }
 
-    was_finishing = dentist.is_finishing()
-    if visit.is_leaving and dentist.job is :treating(_, _, _) {
-      _ = dentist.end_job()
-    } else {
-      job = dentist.tick() else continue
-      events.push(:finished(dentist.name, job))
-      if job is :treating(suspect, _, _) { events += visit.finish_treatment(suspect) }
-    }
-
-    if was_finishing { events.push(:began(dentist.name, :climbing(0))) }
+    events += work_a_second(edit dentist, edit visit)
   }
 
+  events
+}
+
+fn work_a_second(edit dentist: Dentist, edit visit: Visit) -> List<Event> {
+  var events = List<Event>()
+  was_finishing = dentist.is_finishing()
+  if visit.is_leaving and dentist.job is :treating(_, _, _) {
+    _ = dentist.end_job()
+  } else {
+    job = dentist.tick() else return []
+    events.push(:finished(dentist.name, job))
+    if job is :treating(suspect, _, _) { events += visit.finish_treatment(suspect) }
+  }
+
+  if was_finishing { events.push(:began(dentist.name, :climbing(0))) }
   events
 }
 
