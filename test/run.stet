@@ -7,6 +7,7 @@ import tasks
 
 const team_size = 100
 const burst = 20
+const tooth_count = 24
 
 // Reads until `wanted` has arrived this many times.
 fn await_text(player: net.Conn, wanted: Str, times: Int = 1) -> Text {
@@ -23,6 +24,8 @@ fn name_for(number: Int) -> Text {
   letters = "abcdefghij".char_list()
   "{letters[number / 10]}{letters[number % 10]}"
 }
+
+fn row_for(number: Size) -> Char { "abc".char_list()[number % 3] }
 
 fn main() {
   program = Env.get("PROGRAM") else panic("PROGRAM isn't set")
@@ -51,10 +54,26 @@ fn main() {
   // reading.
   _ = tasks.map(team, player => await_text(player, speech, team_size * burst).size)
 
-  // On the real clock, the whole team can dawdle in the back row and still get out, even with a
-  // long line unfinished as the warning comes, and a flood of talk ahead of each `out`.
+  // With a dentist on every tooth and the whole team repeating `out`, each tooth is filed once.
   team[0].add("next\n".bytes)
   for player in team { _ = await_text(player, "opens wide") }
+  for number, player in team { player.add("climb {row_for(number)}\n".bytes) }
+  for player in team { _ = await_text(player, "is in row", team_size) }
+  team[0].add("numb red\nnumb blue\n".bytes)
+  _ = await_text(team[0], "numbs blue")
+  for number, player in team {
+    filing = if number < tooth_count { "file {row_for(number)}{number / 3 + 1}\n" } else { "" }
+    player.add("{filing}{"out\n".repeat(burst - 1)}".bytes)
+  }
+
+  for player in team {
+    heard = await_text(player, "is outside, dripping", team_size)
+    if heard.count("will finish") != tooth_count { panic("a finish wasn't announced just once") }
+    if heard.count("has filed") != tooth_count { panic("a tooth wasn't filed just once") }
+  }
+
+  // On the real clock, the whole team can dawdle in the back row and still get out, even with a
+  // long line unfinished as the warning comes, and a flood of talk ahead of each `out`.
   for player in team { player.add("climb c\nlook\nnerves\nhelp\n".bytes) }
   for player in team { _ = await_text(player, "is in row c", team_size) }
   for player in team[1..] { player.add("x".repeat(504).bytes) }
