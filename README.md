@@ -32,6 +32,10 @@ A throb is a tooth that bears more than a tenth of the bite. File it, and others
 Cure everything before the manticore's patience runs out, and type `out` whenever you see `!!`.
 Cured or not, it leaves a chart of your guesses and its real troubles.
 
+If you type `out` while filling or filing, you finish the tooth and then climb out. But if the jaws
+won't wait that long, you abandon it and climb at once. To abandon a wrong tooth, `climb` to any row,
+even your own.
+
 ## A working day
 That visit was unpaid practice. `open` starts a day of 900 seconds, with four manticores in the
 waiting room. The worse the mouth, the higher the fee: 20, 30, 40 and 60 gold.
@@ -65,14 +69,21 @@ that follow. They don't cover the text on either side of that, or a call that pa
   clock. Nothing that a player sends makes that clock tick.
 - The countdown that a colleague calls is never cut short, even if the manticore gets up to leave.
 - Once its patience has run out, it gets up to leave on the next tick, and can't be soothed back.
-- Climbing out takes at most 6 ticks, no command but the player's own `climb` can hinder it, and
-  whoever is out in time isn't caught.
+- After `out`, a player is outside within 6 ticks plus what was left of their treatment, with no
+  further command. Only their own `climb` can hinder that, and whoever is out in time isn't caught.
+- Whoever types `out` with time for the climb alone isn't caught, even in the middle of a treatment,
+  unless they `climb` back.
 - Once the server has read the `out` of a player who has climbed in, pacing doesn't delay it,
   however many of their lines are waiting.
 
 **Treatments and the chart**
 - A finished filing lowers the tooth that was named by a notch, and a filling fills it and raises it
   if it can go higher. No other tooth changes. Finishing them never panics.
+- `out` leaves a treatment running if there's time for both it and the climb, and the manticore hasn't
+  got up. Repeating it while finishing changes nothing, and an accepted `climb` cancels both.
+- With or without `out`, a finished treatment changes its tooth exactly once, and goes on the chart.
+  Unless the jaws shut just then, its dentist starts to climb out if they were finishing, and
+  otherwise stays in their row.
 - Lowering a tooth lowers its share of the bite, and raises every other tooth's.
 - A tooth with a cavity can still take a filling, and a pressure point has something left to file.
 - The chart records exactly the troubles that were there on arrival or at the end of some tick, and
@@ -99,6 +110,8 @@ that follow. They don't cover the text on either side of that, or a call that pa
 - Where the pressure threshold lies, which teeth a tap jars, how new mouths are made, and what
   costs or restores patience.
 - When a tap or a treatment is allowed, and how long a treatment takes.
+- That a treatment finished after `out` costs the usual patience, and whether `out` drops the
+  treatment of someone who is too late to escape anyway.
 - That the chart lists nothing twice, so that a bill counts nothing twice.
 - When `open`, `close`, `next` and `mind` are allowed, what ends minding, that the day's clock keeps
   step with the game's, and the best takings. Random days are compared with a plain model for these.
