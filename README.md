@@ -54,35 +54,39 @@ comes back next day at half the fee. Every wrong guess takes 5 off the bill. Cur
 
 ## What's proved
 These hold of the game itself, from a command that has been understood to the state and the events
-that follow. They don't cover the text on either side of that, or a call that panics.
+that follow. They don't cover the text on either side of that, or a call that panics. Time is counted
+in ticks of the game's clock, which are about a second each.
 
 **Numbing and pain**
-- `numb` silences exactly the teeth on that nerve's branches, and `wake` wakes just its nerve. Anyone
-  inside with free hands can numb a live nerve or wake a numb one, until the beast gets up to leave.
+- `numb` silences exactly the teeth on that nerve's branches. `wake` undoes only a `numb` of the same
+  nerve, so after `numb red`, you can't wake just red1. Anyone inside with free hands can do either,
+  until the beast gets up to leave.
 - No other command changes the mouth, nor does a refused one, nor anyone joining or leaving. Time
   changes it only by finishing treatments, and by waking every nerve as the jaws shut.
 - Every complaint, and every flinch, comes from a real cavity or pressure point in a tooth that
   isn't numb. Every such trouble causes a complaint, and a flinch if a tap jars it.
 
 **The jaws**
-- They only shut, and a manticore only leaves, after a warning that lasts 12 ticks of the game's
-  clock. Nothing that a player sends makes that clock tick.
+- They only shut, and a manticore only leaves, after a warning that lasts 12 ticks. Nothing that a
+  player sends makes the clock tick.
 - The countdown that a colleague calls is never cut short, even if the manticore gets up to leave.
 - Once its patience has run out, it gets up to leave on the next tick, and can't be soothed back.
-- After `out`, a player is outside within 6 ticks plus what was left of their treatment, with no
-  further command. Only their own `climb` can hinder that, and whoever is out in time isn't caught.
-- Whoever types `out` with time for the climb alone isn't caught, even in the middle of a treatment,
-  unless they `climb` back.
-- Once the server has read the `out` of a player who has climbed in, pacing doesn't delay it,
-  however many of their lines are waiting.
+- After `out`, a player is outside within 6 ticks plus what was left of their treatment, unless they
+  `climb` back. They need no further command. If the jaws shut first, being spat out counts too.
+- Whoever types `out` while there's still time to climb out isn't caught, even in the middle of a
+  treatment, unless they `climb` back.
+- The limit of 5 lines a second never holds up the `out` of a player who has climbed in, however many
+  of their lines are waiting. That it cancels a waiting `climb`, which would send them back in, is
+  only tested.
 
 **Treatments and the chart**
 - A finished filing lowers the tooth that was named by a notch, and a filling fills it and raises it
   if it can go higher. No other tooth changes. Finishing them never panics.
 - `out` leaves a treatment running if there's time for both it and the climb, and the manticore hasn't
-  got up. Repeating it while finishing changes nothing, and an accepted `climb` cancels both.
+  got up. Repeating `out` then changes nothing. A `climb` to a row cancels the treatment and the
+  `out`, unless it's refused, as it is during a warning.
 - With or without `out`, a finished treatment changes its tooth exactly once, and goes on the chart.
-  Unless the jaws shut just then, its dentist starts to climb out if they were finishing, and
+  Unless the jaws shut just then, its dentist starts to climb out if they had typed `out`, and
   otherwise stays in their row.
 - Lowering a tooth lowers its share of the bite, and raises every other tooth's.
 - A tooth with a cavity can still take a filling, and a pressure point has something left to file.
@@ -97,7 +101,7 @@ that follow. They don't cover the text on either side of that, or a call that pa
   the patience that it has left. Just those that left the chair in pain are booked for a return
   visit, with the name and the mouth that they left with, at half the usual fee.
 - Closing time never shortens a warning: all that's said of the jaws above holds during a day too.
-- Nobody waits past closing time. A minder is outside, and the manticore that they mind is waiting.
+- No manticore waits past closing time. A minder is outside, and the one that they mind is waiting.
 - A refused command changes nothing in the game.
 
 ## What's only tested
@@ -109,7 +113,7 @@ that follow. They don't cover the text on either side of that, or a call that pa
 - Joining and leaving: the minute for a name, the 100 places, and that each place keeps its pace.
 - Where the pressure threshold lies, which teeth a tap jars, how new mouths are made, and what
   costs or restores patience.
-- When a tap or a treatment is allowed, and how long a treatment takes.
+- When a climb to a row, a tap or a treatment is allowed, and how long a treatment takes.
 - That a treatment finished after `out` costs the usual patience, and whether `out` drops the
   treatment of someone who is too late to escape anyway.
 - That the chart lists nothing twice, so that a bill counts nothing twice.
