@@ -48,3 +48,57 @@ NOTES.md allows each of these, but each can cost a player. All were seen with se
 - **"Will finish" takes no account of closing time.** With 7 seconds of the day left, `fill c1` and
   `out` gave "ann will finish c1, and then climb out." Closing time then dropped the filling, and no
   message said so.
+
+## 2027-01-08, at ba842f5
+A second look at the same code, where the review above didn't go. I found three small bugs, each a
+case that NOTES.md rules out. I found no breach of the spec's three rules, no wrong chart, no ledger
+that didn't add up, and no panic. The two bugs above are still open.
+
+### What I tried
+All of it was on the built server, with real sockets and the real clock.
+- Twelve days, on seeds 1 to 6, played by a team that only reads the text. It cured all 48
+  manticores with no wrong guess, and the bills, bonuses and best takings were right. Its minder was
+  shown no signs.
+- Numbing each of the 14 nerves in 8 mouths, comparing `look` with `nerves`.
+- A return visit with more troubles than at first, both cured and left in pain.
+- `dismiss`, `close` and running out of patience as the jaws shut, a filling begun in a warning, and
+  two treatments that end in the same second after `out`.
+- Floods from 300 strangers at the name prompt, and from 99 players sending blank lines, mistakes, or
+  `climb a` and `out`. Another player's `out` still began at once, and the warning lasted 12 seconds.
+- Freezing the server for 70 seconds in a warning, a line left half typed for two minutes, a 101st
+  player, nearly 1,000 days opened and closed by 97 players at once, Telnet's opening bytes, and bad
+  options.
+
+### Bugs
+1. **Copying a returning manticore's chart can pay more than curing it.**
+   - Input: with seed 7, type `open`, `next 1`, `climb b`, `numb red`, `numb blue`, `file b7`,
+     `fill b2`, `out` and `dismiss`, letting each finish. Once it has left, type `close`, `open` and
+     `next 1`. It's back for a fee of 10, with a cavity in a4 and pressure on b1, b2 and b7. Make one
+     wrong guess, `guess c8 cavity`. Then either `guess` those four and `dismiss` it, or cure it.
+   - Right answer: leaving it in pain pays no more than the cure. NOTES.md records that the owner
+     allowed copying "since that never pays more than a cure". Its rule for bills does give the sums
+     below, so the two rules disagree.
+   - What it did: left in pain, "12 for finding 4 of the troubles that it came with, less 5 for 1
+     wrong guess. It pays 7 gold". Cured, "10 for the cure, less 5 for 1 wrong guess. It pays 5 gold".
+2. **A player's lines can be dropped without their being told.**
+   - Input: Ann sends 1,100 `say` lines at once. A minute later, she sends 600 more.
+   - Right answer: she's told both times. NOTES.md says that lines are lost only beyond 1,000 that are
+     waiting, "and the player is told".
+   - What it did: she got "Slow down. Your lines are being dropped." only the first time. Bob heard
+     300 of the later 600 lines, and nothing told her that the rest were lost.
+3. **A manticore that gets up during a swallow leaves without its own 12 seconds.**
+   - Input: with seed 7, type `open` and `next`, and never `warn`. Type `dismiss` or `close` just
+     after "SNAP". Or have Ann type `climb a`, then `tap a8` 22 times, and stay inside, so that being
+     spat out uses up its patience.
+   - Right answer: NOTES.md says that one that gets up "starts its 12-second warning at once, unless a
+     colleague has called the coming swallow". Either that happens, or the rule names this exception.
+   - What it did: it left within a second, with no "It's getting up to leave!". The same happened with
+     a `dismiss` in the last second of "The tongue heaves". Nobody is put in danger, since the swallow
+     had its own warning. But the team loses the seconds in which it can still `guess`, for 3 gold a
+     find.
+
+### For the owner to decide
+- **A last line with no newline is dropped silently.** A client that sent `say one`, a newline and
+  `say two`, and then finished sending, got only the first said, and then "Goodbye."
+- **The minute for a name runs out without a word.** The prompt doesn't mention it, and the
+  connection just ends.
