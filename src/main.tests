@@ -645,6 +645,39 @@ test "an `out` that overtakes a flood still finishes the tooth" with scenarios {
   })
 }
 
+// Bob has to be outside, to see the swallow coming.
+fn await_last_second_before_warning() {
+  _ = await_text("bob", "Its throat bobs.")
+  wait(11s)
+}
+
+test "during a warning, a climb to any row abandons the tooth and leads out" with scenarios {
+  row = each("a", "c")
+  lines = each("fill a2", "fill a2\nout")
+  with_roxana(() => {
+    climb("ann", "a")
+    await_last_second_before_warning()
+    _ = send("ann", lines)
+    _ = await_in(1, "bob", "!!")
+    reply = ask("ann", "climb {row}")
+    expect reply == "ann starts to climb out.\n" and receive("bob") == reply
+    expect await_in(2, "bob", "ann is outside") == "ann is outside, dripping.\n"
+    heard = send("bob", "dismiss") + await_text("bob", "cured so far")
+    expect not heard.contains("HOWLS") and not heard.contains("a2")
+    expect heard.contains("You found 0 of 2 troubles, with 0 wrong guesses.")
+  })
+}
+
+test "during a warning, someone with free hands can't climb to a row" with scenarios {
+  with_roxana(() => {
+    climb("ann", "a")
+    _ = await_text("ann", "!!")
+    expect send("ann", "climb b").starts_with("Not now: the jaws are closing")
+    wait(3s)
+    expect ask("bob", "look").contains("Team: ann in row a, bob outside.")
+  })
+}
+
 // Returns a manticore's line in the ledger.
 fn entry(number: Int) -> Text {
   ledger = ask("ann", "day")
