@@ -230,6 +230,11 @@ pub fn Surgery.act(edit self, name: Str, action: Action) -> List<Event> {
     @team[(old self).seat_of(name)].job == :climbing(depth_of(row))
   }
 
+  // Anyone who is filling or filing can abandon the tooth with one `climb`.
+  claim if action is :climb(_) and (old self).dentist(name).treatment() is not none {
+    succeeds and @team[(old self).seat_of(name)].treatment() is none
+  }
+
   // Only their own `climb` turns them back, so a line that `out` overtook can't.
   claim if action is not :climb(_) {
     every seat, was in old @team {
