@@ -19,6 +19,7 @@
 9. Closing time never shortens a warning.
 10. A treatment that's finished after `out` takes effect exactly once, like any other.
 11. After `out`, a player needs no further command to get outside.
+12. Anyone who is filling or filing can abandon the tooth with one `climb`.
 
 ## Other rules
 ### Settled by the owner
@@ -50,7 +51,7 @@
 - `out` overtakes a player's waiting lines if they've tried to climb in since their last `out`. It
   cancels any `climb` or `mind` that it overtakes, and the other lines keep their order.
 - The beast holds still for 40 to 70 seconds. Its throat then bobs for 12, it warns for 12, and its
-  jaws stay shut for 3. From the warning until they open, the only new climb allowed is `out`.
+  jaws stay shut for 3. From the warning until they open, nobody can set off for a row.
 - A beast that gets up to leave starts its 12-second warning at once, unless a colleague has called
   the coming swallow. Then it keeps to their countdown.
 - Any nerve can be numbed from any row. A tooth can only be tapped or treated from its own row.
@@ -71,8 +72,9 @@
 - `out` during a treatment lets the player finish it, and they start to climb as it ends. Everyone
   is told at once, and until the climb, `look` lists them as "finishing" in their row.
 - Another `out` while finishing changes nothing, and only that player is answered.
-- An accepted `climb` to any row, even their own, drops the treatment and cancels the `out`. One
-  that's refused, as it is during a warning, or that `out` overtakes, does neither.
+- A `climb` to any row, even their own, drops the treatment and cancels the `out`, unless `out`
+  overtakes it. During the beast's warning, it drops the treatment and starts the climb out at once,
+  and from anyone who isn't treating, it's refused.
 - When a manticore gets up to leave, those who were finishing start to climb within a second. An
   `out` that's typed after it has got up starts the climb at once.
 - `out` drops the treatment and starts the climb at once if finishing would get the player caught

@@ -34,7 +34,7 @@ Cured or not, it leaves a chart of your guesses and its real troubles.
 
 If you type `out` while filling or filing, you finish the tooth and then climb out. But if the jaws
 won't wait that long, you abandon it and climb at once. To abandon a wrong tooth, `climb` to any row,
-even your own.
+even your own. After the `!!`, that also starts you climbing out.
 
 ## A working day
 That visit was unpaid practice. `open` starts a day of 900 seconds, with four manticores in the
@@ -83,8 +83,10 @@ in ticks of the game's clock, which are about a second each.
 - A finished filing lowers the tooth that was named by a notch, and a filling fills it and raises it
   if it can go higher. No other tooth changes. Finishing them never panics.
 - `out` leaves a treatment running if there's time for both it and the climb, and the manticore hasn't
-  got up. Repeating `out` then changes nothing. A `climb` to a row cancels the treatment and the
-  `out`, unless it's refused, as it is during a warning.
+  got up. Repeating `out` then changes nothing.
+- Anyone who is filling or filing can abandon the tooth with one `climb`, whether or not they typed
+  `out`. They start for that row, or during a warning, for the outside. Anyone else's `climb` is
+  refused during a warning.
 - With or without `out`, a finished treatment changes its tooth exactly once, and goes on the chart.
   Unless the jaws shut just then, its dentist starts to climb out if they had typed `out`, and
   otherwise stays in their row.

@@ -22,7 +22,8 @@ Anywhere
   day                see the ledger: who is waiting, and what you've earned
   next [NUMBER]      call in a manticore, which outside a day is unpaid practice
   climb ROW          climb to row a, b or c, at 2 seconds a row
-                     (any row, even your own, abandons a wrong tooth at once)
+                     (any row, even your own, abandons a wrong tooth at once,
+                     and after "!!", that also starts you climbing out)
   out                finish your tooth if the jaws leave time, and climb out
   say WORDS          talk to the team
   look               see the mouth and the team

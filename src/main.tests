@@ -628,7 +628,12 @@ test "when a team answers the warning together, those with time finish, and all 
     _ = await_text("ann", "!!")
     _ = tasks.map(team, ((player, tooth)) => send(player, "fill {tooth}"))
     join(["dan"])
-    _ = simulate(only: [], () => tasks.map(team, ((player, _)) => send(player, "out\nclimb b")))
+
+    // Ann's `out` ends her treatment, so her `climb` is refused.
+    _ = simulate(only: [], () => tasks.map(team, ((player, _)) => {
+      send(player, if player == "ann" { "out\nclimb b" } else { "out" })
+    }))
+
     heard = await_text("dan", "creak open")
     expect heard.contains("The jaws won't wait, so ann abandons c1.\nann starts to climb out.\n")
     expect heard.count("has filled a") == 2 and not heard.contains("has filled c1")

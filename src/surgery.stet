@@ -7,7 +7,7 @@ import ./event { Action, Event, Refusal }
 import ./jaws { Jaws }
 import ./mouth { Mouth, Trouble }
 import ./patient { next_patient }
-import ./tooth { Tooth }
+import ./tooth { Row, Tooth }
 import ./visit { Visit }
 
 pub type Surgery {
@@ -227,12 +227,16 @@ pub fn Surgery.act(edit self, name: Str, action: Action) -> List<Event> {
   // Repeating it is refused, and an accepted climb replaces both the treatment and the `out`.
   claim if action == :climb_out and (old self).dentist(name).is_finishing() { fails }
   claim if succeeds and action is :climb(row) {
-    @team[(old self).seat_of(name)].job == :climbing(depth_of(row))
+    to = if (old self).jaws()?.phase == :closing { 0 } else { depth_of(row) }
+    @team[(old self).seat_of(name)].job == :climbing(to)
   }
 
-  // Anyone who is filling or filing can abandon the tooth with one `climb`.
+  // Anyone who is filling or filing can abandon the tooth with one `climb`. During a warning,
+  // anyone else's is refused.
   claim if action is :climb(_) and (old self).dentist(name).treatment() is not none {
     succeeds and @team[(old self).seat_of(name)].treatment() is none
+  } else if action is :climb(_) and (old self).jaws()?.phase == :closing {
+    fails
   }
 
   // Only their own `climb` turns them back, so a line that `out` overtook can't.
@@ -311,9 +315,8 @@ pub fn Surgery.act(edit self, name: Str, action: Action) -> List<Event> {
     :climb_out => climb_out(edit @team[seat], @visit)
     :climb(row) => {
       visit = @visit else fail @empty_chair()
-      if visit.jaws.phase == :closing { fail Refusal.jaws_closing }
-      if visit.jaws.phase == :shut { fail Refusal.jaws_shut }
-      climb(edit @team[seat], depth_of(row)) + stop_minding(edit @team[seat])
+      to = destination(@team[seat], row, visit.jaws)
+      climb(edit @team[seat], to) + stop_minding(edit @team[seat])
     }
     :treat(suspect) => {
       edit visit = @visit else fail @empty_chair()
@@ -403,6 +406,16 @@ fn Surgery.practice(edit self) -> List<Event> {
   patient = next_patient(edit @rng, @cures)
   @visit = Visit(patient, edit @rng)
   [:arrived(patient.name)]
+}
+
+// Where a `climb` to this row leads. During a warning, it's only for abandoning a tooth.
+fn destination(dentist: Dentist, row: Row, jaws: Jaws) -> Depth {
+  match jaws.phase {
+    :relaxed | :gulping => depth_of(row)
+    :closing if dentist.job is :treating(_, _, _) => 0
+    :closing => fail Refusal.jaws_closing
+    :shut => fail Refusal.jaws_shut
+  }
 }
 
 fn climb(edit dentist: Dentist, to: Depth) -> List<Event> {
