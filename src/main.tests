@@ -860,6 +860,38 @@ test "one that leaves in pain pays for what was found, and comes back with the s
   })
 }
 
+test "what's owed for finds stops at the fee, before wrong guesses come off" with scenarios {
+  (wrong_guesses, discount, paid) = each(
+    (1, "5 for 1 wrong guess", 5),
+    (0, "0 for 0 wrong guesses", 10),
+    (2, "10 for 2 wrong guesses", 0),
+  )
+  with_server(() => {
+    join(["ann", "bob"])
+    _ = send("ann", "open\nnext 1")
+    climb("ann", "b")
+    _ = send("ann", "numb red\nnumb blue\nfile b7")
+    _ = await_text("ann", "has filed b7")
+    _ = send("ann", "fill b2")
+    _ = await_text("ann", "has filled b2")
+    _ = send("ann", "out")
+    _ = await_text("ann", "ann is outside")
+    _ = send("ann", "dismiss")
+    _ = await_text("ann", "has left")
+
+    _ = send("ann", "close\nopen\nnext 1\nguess a4 cavity")
+    for tooth in ["b1", "b2", "b7"] { _ = send("ann", "guess {tooth} pressure") }
+    for tooth in ["c8", "c7"].first_items(wrong_guesses) { _ = send("ann", "guess {tooth} cavity") }
+    _ = send("ann", "dismiss")
+    heard = await_text("ann", "cured so far")
+    expect entry(1).ends_with("left still in pain, paid {paid}")
+    expect heard.contains(
+      "The bill: 10 for finding 4 of the troubles that it came with (limited by its fee), "
+        + "less {discount}. It pays {paid} gold, of a fee of 10."
+    )
+  }, seed: 7)
+}
+
 test "practice keeps a day from opening, pays nothing, and doesn't come back" with scenarios {
   with_server(() => {
     join(["ann"])
