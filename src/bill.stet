@@ -37,3 +37,10 @@ pub fn Bill.owed(self) -> Int {
 pub fn Bill.discount(self) -> Int { @wrong_guesses * gold_per_wrong_guess }
 
 pub fn Bill.total(self) -> Int { (@owed() - @discount()).clamp(0, @fee) }
+
+// With the same wrong guesses, a visit that ends in pain never pays more than a cure.
+pub proof fn nothing_pays_more_than_a_cure(bill: Bill, cure: Bill) {
+  require cure.is_cured and cure.fee == bill.fee and cure.wrong_guesses == bill.wrong_guesses
+
+  claim bill.total() <= cure.total()
+}
