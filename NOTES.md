@@ -20,6 +20,7 @@
 10. A treatment that's finished after `out` takes effect exactly once, like any other.
 11. After `out`, a player needs no further command to get outside.
 12. Anyone who is filling or filing can abandon the tooth with one `climb`.
+13. With the same wrong guesses, a visit that ends in pain never pays more than a cure.
 
 ## Other rules
 ### Settled by the owner
@@ -96,8 +97,8 @@
 - Minding ends with `out`, an accepted `climb` or `mind`, the player's leaving, or that manticore's
   leaving the waiting room. Whoever is then free outside is shown the signs at once.
 - A manticore pays as it leaves the chair. Cured, it owes its fee, and in pain, 3 for each trouble
-  that it arrived with and that the team found. Each wrong guess takes off 5, and the result is kept
-  between 0 and its fee. One that never reached the chair pays nothing.
+  that it arrived with and that the team found, up to its fee. Each wrong guess then takes off 5,
+  down to 0. The bill says when the fee limited it. One that never reached the chair pays nothing.
 - If all four are cured, the day earns a bonus of 1 for each whole 10 seconds left when it ends.
 - One that leaves the chair in pain comes back next day under its own number, at half that number's
   usual fee, with the same name and mouth, nothing numb and a new chart. One that leaves from the

@@ -48,9 +48,9 @@ waiting room. The worse the mouth, the higher the fee: 20, 30, 40 and 60 gold.
 | `chart 4` | See number 4's latest chart. |
 | `close` | Make it closing time now. |
 
-A cure earns the fee. One that leaves in pain pays 3 for each of its own troubles that you found, and
-comes back next day at half the fee. Every wrong guess takes 5 off the bill. Cure all four, and each
-10 seconds that are left earn 1 more.
+A cure earns the fee. One that leaves in pain pays 3 for each of its own troubles that you found, up
+to the fee, and comes back next day at half the fee. Every wrong guess then takes 5 off the bill. Cure
+all four, and each 10 seconds that are left earn 1 more.
 
 ## What's proved
 These hold of the game itself, from a command that has been understood to the state and the events
@@ -99,6 +99,7 @@ in ticks of the game's clock, which are about a second each.
 **The working day**
 - The takings are exactly the bonus plus one bill for each manticore that has left the chair. Each
   bill follows from the chart and the mouth as that visit ended, and is between 0 and the fee.
+- With the same fee and as many wrong guesses, a visit that ends in pain never pays more than a cure.
 - A mouth changes only in the chair. A manticore sits down with the mouth that it arrived with, and
   the patience that it has left. Just those that left the chair in pain are booked for a return
   visit, with the name and the mouth that they left with, at half the usual fee.

@@ -14,8 +14,8 @@ pub spec fn price_on_chart(visit: Visit, fee: Int) -> Int {
   found = chart.on_arrival.count(trouble => chart.guesses.has(trouble))
   wrong = chart.guesses.count(guess => not chart.troubles.has(guess))
   is_in_pain = any trouble: Trouble { visit.mouth.has(trouble.tooth, trouble.ailment) }
-  owed = if is_in_pain { 3 * found } else { fee }
-  max(0, min(fee, owed - 5 * wrong))
+  owed = if is_in_pain { min(3 * found, fee) } else { fee }
+  max(0, owed - 5 * wrong)
 }
 
 pub fn Bill.new(visit: Visit, fee: Size) -> Bill {
@@ -30,13 +30,16 @@ pub fn Bill.new(visit: Visit, fee: Size) -> Bill {
   }
 }
 
+// Whether the finds would have come to more than the fee.
+pub fn Bill.is_limited(self) -> Bool { not @is_cured and @found * gold_per_find > @fee }
+
 pub fn Bill.owed(self) -> Int {
-  if @is_cured { @fee } else { @found * gold_per_find }
+  if @is_cured or @is_limited() { @fee } else { @found * gold_per_find }
 }
 
 pub fn Bill.discount(self) -> Int { @wrong_guesses * gold_per_wrong_guess }
 
-pub fn Bill.total(self) -> Int { (@owed() - @discount()).clamp(0, @fee) }
+pub fn Bill.total(self) -> Int { max(@owed() - @discount(), 0) }
 
 // With the same wrong guesses, a visit that ends in pain never pays more than a cure.
 pub proof fn nothing_pays_more_than_a_cure(bill: Bill, cure: Bill) {

@@ -13,7 +13,7 @@ test total {
   60, false, 3, 1 => 4
   30, false, 0, 0 => 0
   10, false, 4, 0 => 10
-  10, false, 4, 1 => 7
+  10, false, 4, 1 => 5
 }
 
 test "a trouble that the team caused is neither paid for nor a wrong guess" {

@@ -534,8 +534,8 @@ fn Clerk.charge(edit self, visit: Visit) -> Int? {
   Spectator { guesses, troubles, .. } = @spectator
   found = guesses.intersection(Set.of(entry.mouth.troubles())).size
   entry = Entry { ..entry, mouth: visit.mouth, comes_back: visit.mouth.troubles() != [] }
-  owed = if entry.comes_back { 3 * found } else { entry.fee }
-  paid = max(0, min(entry.fee, owed - 5 * guesses.difference(troubles).size))
+  owed = if entry.comes_back { min(3 * found, entry.fee) } else { entry.fee }
+  paid = max(0, owed - 5 * guesses.difference(troubles).size)
   if not entry.comes_back { @cures += 1 }
   @takings += paid + if @cures == 4 { (900 - @second) / 10 } else { 0 }
   @best = max(@best, @takings)

@@ -146,7 +146,8 @@ pub fn receipt(bill: Bill) -> Text {
     "finding {bill.found} of the troubles that it came with"
   }
 
-  "The bill: {bill.owed()} for {work}, less {bill.discount()} for "
+  limit = if bill.is_limited() { " (limited by its fee)" } else { "" }
+  "The bill: {bill.owed()} for {work}{limit}, less {bill.discount()} for "
     + "{bill.wrong_guesses.with_noun("wrong guess", "wrong guesses")}. "
     + "It pays {bill.total()} gold, of a fee of {bill.fee}."
 }

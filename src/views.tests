@@ -20,6 +20,13 @@ test "a chart shows what was found, missed, caused and imagined" {
     """
 }
 
+test "a bill says that the fee limited it just when the finds came to more" {
+  found = each(4, 5, 6)
+  is_cured = each(false, true)
+  text = receipt(Bill { fee: 15, is_cured, found, wrong_guesses: 1 })
+  expect text.contains("limited") == (found == 6 and not is_cured)
+}
+
 test "the teeth that are drawn on a nerve are the ones that it numbs" {
   nerve = each(Nerve.all)
   var mouth = sample_mouth()
