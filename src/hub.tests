@@ -1,3 +1,8 @@
+import ./dentist { Dentist, row_at }
+import ./event { Action }
+import ./mouth { Ailment, Mouth, Trouble }
+import ./tooth { Row, teeth_per_row, tooth_name }
+
 fn join(name: Str) {
   shared_state.change(Shared, (state, tx) => state.join(edit tx, name))
 }
@@ -37,4 +42,89 @@ test "an outbox holds the ledgers from a whole team's burst of `open` and `close
 
   output = hub.take_output(name)
   expect not output.is_last and output.text.count("The day is over.") == 1000
+}
+
+type Player = ann | bob | cat
+type Column = Int where 0 <= it < teeth_per_row
+type Pause = Int where 0 <= it <= 8
+
+type Move = treat(Column, Ailment) | climb(Row) | out | dismiss | close | reconnect | await_warning
+
+data Turn { player: Player, move: Move, pause: Pause }
+
+fn latest_mouth(surgery: Surgery) -> Mouth {
+  (surgery.visit else surgery.last_visit)?.mouth else panic("no manticore has come")
+}
+
+// How this dentist's treatment has ended, if it has, going by what became of the tooth.
+fn true_ending(was: Dentist, before: Surgery, after: Surgery) -> Text? {
+  :treating(Trouble { tooth, .. }, _, _) = was.job else return none
+  if after.team.any(now => now.name == was.name and now.is_treating(tooth)) { return none }
+  (earlier, later) = (latest_mouth(before), latest_mouth(after))
+  if later.enamel[tooth] != earlier.enamel[tooth] {
+    "{was.name} has filled {tooth_name(tooth)}"
+  } else if later.bite.heights[tooth] != earlier.bite.heights[tooth] {
+    "{was.name} has filed {tooth_name(tooth)} down a notch."
+  } else {
+    "{was.name} abandons {tooth_name(tooth)}."
+  }
+}
+
+// Makes one change, and checks that everyone is told of just the treatments that it ended.
+fn check_endings(edit hub: Hub, change: fn(edit Hub, edit Tx)) {
+  before = copy hub.surgery
+  var tx = Tx.for_test()
+  change(edit hub, edit tx)
+  endings = before.team.filter_map(was => true_ending(was, before, hub.surgery))
+  for listener in copy hub.surgery.team {
+    heard = hub.take_output(listener.name).text
+    for ending in endings { expect heard.contains(ending) }
+    expect ["has filled", "has filed", "abandons"].sum(verb => heard.count(verb)) == endings.size
+  }
+}
+
+fn act(edit hub: Hub, name: Str, action: Action) {
+  check_endings(edit hub, (state, tx) => state.handle(edit tx, name, :act(action)))
+}
+
+fn tick(edit hub: Hub) { check_endings(edit hub, (state, tx) => state.tick(edit tx)) }
+
+fn play(edit hub: Hub, name: Str, move: Move) {
+  match move {
+    :treat(column, ailment) => {
+      if hub.surgery.dentist(name).is_outside() { act(edit hub, name, :climb(:c)) }
+      while hub.surgery.dentist(name).job is :climbing(_) { tick(edit hub) }
+      row = row_at(hub.surgery.dentist(name).depth) else return
+      act(edit hub, name, :treat(Trouble { tooth: row.tooth(column), ailment }))
+    }
+    :climb(row) => act(edit hub, name, :climb(row))
+    :out => act(edit hub, name, :climb_out)
+    :dismiss => act(edit hub, name, :attend(:dismiss))
+    :close => act(edit hub, name, :close_day)
+    :reconnect => {
+      check_endings(edit hub, (state, tx) => state.disconnect(edit tx, name))
+      check_endings(edit hub, (state, tx) => state.join(edit tx, name))
+    }
+    :await_warning => while hub.surgery.visit?.jaws.phase is :relaxed | :gulping { tick(edit hub) }
+  }
+}
+
+test "however a treatment ends, everyone is told truly, once, as it ends" (
+  seed: u64,
+  turns: [Turn; 40],
+) {
+  var hub = Hub { surgery: Surgery(seed) }
+  for player in Player.all {
+    check_endings(edit hub, (state, tx) => state.join(edit tx, player.name))
+  }
+
+  for turn in turns {
+    if hub.surgery.visit is none {
+      act(edit hub, "ann", :open_day)
+      act(edit hub, "ann", :call_next)
+    }
+
+    play(edit hub, turn.player.name, turn.move)
+    for _ in 0..turn.pause { tick(edit hub) }
+  }
 }

@@ -224,6 +224,12 @@ pub fn Surgery.act(edit self, name: Str, action: Action) -> List<Event> {
     }
   }
 
+  // Once the manticore has got up, no tooth will be finished, so `out` starts the climb at once.
+  claim if action == :climb_out and old @visit?.is_leaving == true {
+    (old self).dentist(name).is_outside()
+      or (succeeds and @team[(old self).seat_of(name)].job == :climbing(0))
+  }
+
   // Repeating it is refused, and an accepted climb replaces both the treatment and the `out`.
   claim if action == :climb_out and (old self).dentist(name).is_finishing() { fails }
   claim if succeeds and action is :climb(row) {
