@@ -21,6 +21,7 @@
 11. After `out`, a player needs no further command to get outside.
 12. Anyone who is filling or filing can abandon the tooth with one `climb`.
 13. With the same wrong guesses, a visit that ends in pain never pays more than a cure.
+14. The team is told truly, and exactly once, how each treatment ended.
 
 ## Other rules
 ### Settled by the owner
@@ -58,6 +59,8 @@
 - Any nerve can be numbed from any row. A tooth can only be tapped or treated from its own row.
 - Filling takes 8 seconds and filing 4. A dropped job changes nothing, and all treatments are
   dropped when the beast gets up to leave.
+- Whenever a treatment ends unfinished, everyone on the team is told as it ends, as in "ann abandons
+  a4." "The jaws won't wait" counts as that. Someone who quits is told only "Goodbye."
 - A tooth takes one dentist at a time and one filling, and can't be filed past a stump.
 - Patience starts at 100, its most, and loses 1 every 5 seconds. Numbing costs 2, a tap 3 (5 with a
   flinch), a treatment 1 (12 if the tooth isn't numb), a swallow that no colleague called before the
@@ -72,12 +75,13 @@
 ### Climbing out
 - `out` during a treatment lets the player finish it, and they start to climb as it ends. Everyone
   is told at once, and until the climb, `look` lists them as "finishing" in their row.
-- Another `out` while finishing changes nothing, and only that player is answered.
+- Until the manticore gets up, another `out` while finishing changes nothing, and only that player is
+  answered.
 - A `climb` to any row, even their own, drops the treatment and cancels the `out`, unless `out`
   overtakes it. During the beast's warning, it drops the treatment and starts the climb out at once,
   and from anyone who isn't treating, it's refused.
 - When a manticore gets up to leave, those who were finishing start to climb within a second. An
-  `out` that's typed after it has got up starts the climb at once.
+  `out` that's typed after it has got up starts the climb at once, even if they were finishing.
 - `out` drops the treatment and starts the climb at once if finishing would get the player caught
   when they could still escape, or if the jaws will shut before it ends. Everyone is told why.
   Someone who is too late to escape either way still finishes, if there's time for that.

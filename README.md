@@ -83,7 +83,7 @@ in ticks of the game's clock, which are about a second each.
 - A finished filing lowers the tooth that was named by a notch, and a filling fills it and raises it
   if it can go higher. No other tooth changes. Finishing them never panics.
 - `out` leaves a treatment running if there's time for both it and the climb, and the manticore hasn't
-  got up. Repeating `out` then changes nothing.
+  got up. Repeating `out` then changes nothing. Once it has got up, `out` starts the climb at once.
 - Anyone who is filling or filing can abandon the tooth with one `climb`, whether or not they typed
   `out`. They start for that row, or during a warning, for the outside. Anyone else's `climb` is
   refused during a warning.

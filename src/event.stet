@@ -68,7 +68,8 @@ pub type Event =
   | began(who: Text, job: Job)
   | finished(who: Text, job: Job)
   | will_finish(who: Text, tooth: Tooth)
-  | no_time_to_finish(who: Text, tooth: Tooth)
+  | abandoned(who: Text, tooth: Tooth)
+  | no_time_to_finish(who: Text, tooth: Tooth)  // This takes the place of `abandoned`.
   | tapped(who: Text, tooth: Tooth, felt: List<Complaint>)
   | numbed(who: Text, nerve: Nerve)
   | woke(who: Text, nerve: Nerve)

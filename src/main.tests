@@ -1061,6 +1061,7 @@ test "at closing time, everyone is told once of each treatment that's lost" with
     _ = send("bob", "fill a2")
     if is_by_the_clock {
       _ = await_in(2, "bob", "It's closing time.")
+      expect receive("ann").contains("It's closing time.")
     } else {
       wait(2s)
       _ = send("bob", "close")

@@ -29,6 +29,7 @@ fn describe(event: Event) -> Text {
     :began(who, job) => describe_start(who, job)
     :finished(who, job) => describe_finish(who, job)
     :will_finish(who, tooth) => "{who} will finish {tooth_name(tooth)}, and then climb out."
+    :abandoned(who, tooth) => "{who} abandons {tooth_name(tooth)}."
     :no_time_to_finish(who, tooth) => "The jaws won't wait, so {who} abandons {tooth_name(tooth)}."
     :tapped(who, tooth, felt) => {
       reaction = if felt.is_empty() { "Tink. Nothing." } else { "The whole jaw flinches!" }

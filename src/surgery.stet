@@ -176,8 +176,9 @@ pub fn Surgery.leave(edit self, name: Str) -> List<Event> {
   claim every was in old @team { was.name == name or @team.has(was) }
   claim every dentist in @team { dentist.name != name }
 
+  abandoned = abandonments(@team.filter(dentist => dentist.name == name))
   @team.retain(dentist => dentist.name != name)
-  [:left(name)]
+  abandoned + [:left(name)]
 }
 
 fn Surgery.seat_of(self, name: Str) -> Size {
@@ -230,8 +231,12 @@ pub fn Surgery.act(edit self, name: Str, action: Action) -> List<Event> {
       or (succeeds and @team[(old self).seat_of(name)].job == :climbing(0))
   }
 
-  // Repeating it is refused, and an accepted climb replaces both the treatment and the `out`.
-  claim if action == :climb_out and (old self).dentist(name).is_finishing() { fails }
+  // Until then, repeating it is refused.
+  claim if action == :climb_out and (old self).dentist(name).is_finishing() {
+    fails == (old @visit?.is_leaving == false)
+  }
+
+  // An accepted climb replaces both the treatment and the `out`.
   claim if succeeds and action is :climb(row) {
     to = if (old self).jaws()?.phase == :closing { 0 } else { depth_of(row) }
     @team[(old self).seat_of(name)].job == :climbing(to)
@@ -426,18 +431,31 @@ fn destination(dentist: Dentist, row: Row, jaws: Jaws) -> Depth {
 
 fn climb(edit dentist: Dentist, to: Depth) -> List<Event> {
   if dentist.depth == to and dentist.job is none { fail Refusal.already_there }
+  abandoned = abandonment(dentist)
+  abandoned + start_climb(edit dentist, to)
+}
+
+fn start_climb(edit dentist: Dentist, to: Depth) -> List<Event> {
   dentist.job = :climbing(to)
   [:began(dentist.name, :climbing(to))]
 }
 
+// What to tell the team if this player's job is cut short.
+fn abandonment(dentist: Dentist) -> List<Event> {
+  :treating(suspect, _, _) = dentist.job else return []
+  [:abandoned(dentist.name, suspect.tooth)]
+}
+
+fn abandonments(team: [Dentist]) -> List<Event> { team.flat_map(dentist => abandonment(dentist)) }
+
 // Someone who is treating a tooth finishes it first, if the manticore will let them.
 fn climb_out(edit dentist: Dentist, chair: Visit?) -> List<Event> {
-  if dentist.is_finishing() { fail Refusal.on_the_way }
   :treating(suspect, seconds_left, _) = dentist.job else return climb(edit dentist, 0)
   visit = chair else panic("a treatment needs a manticore in the chair")
   if visit.is_leaving { return climb(edit dentist, 0) }
+  if dentist.is_finishing() { fail Refusal.on_the_way }
   if not visit.jaws.leave_time_to_finish(seconds_left, dentist.depth) {
-    return [Event.no_time_to_finish(dentist.name, suspect.tooth)] + climb(edit dentist, 0)
+    return [Event.no_time_to_finish(dentist.name, suspect.tooth)] + start_climb(edit dentist, 0)
   }
 
   dentist.job = :treating(suspect, seconds_left, :climb_out)
@@ -628,6 +646,7 @@ fn work_a_second(edit dentist: Dentist, edit visit: Visit) -> List<Event> {
   var events = List<Event>()
   was_finishing = dentist.is_finishing()
   if visit.is_leaving and dentist.job is :treating(_, _, _) {
+    events += abandonment(dentist)
     _ = dentist.end_job()
   } else {
     job = dentist.tick() else return []
@@ -640,8 +659,9 @@ fn work_a_second(edit dentist: Dentist, edit visit: Visit) -> List<Event> {
 }
 
 fn spit_out(edit team: List<Dentist>) -> List<Event> {
+  abandoned = abandonments(team)
   caught =
     team.filter(dentist => not dentist.is_outside()).map(dentist => Event.caught(dentist.name))
   team = team.map(dentist => Dentist { ..dentist, depth: 0, job: none })
-  caught
+  abandoned + caught
 }

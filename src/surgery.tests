@@ -275,8 +275,10 @@ test "`out` doesn't wait for a treatment once the manticore has got up" {
   var surgery = sample_surgery()
   send_in(edit surgery, "ann", :a)
   _ = surgery.act("ann", :treat(trouble("a2", :cavity)))
+  if each(false, true) { _ = surgery.act("ann", :climb_out) }
   _ = surgery.act("bob", :attend(:dismiss))
-  expect surgery.act("ann", :climb_out) == [:began("ann", :climbing(0))]
+  expect surgery.act("ann", :climb_out)
+    == [:abandoned("ann", at("a2")), :began("ann", :climbing(0))]
 }
 
 // Ann has been treating a tooth for `spent` seconds, and the jaws shut in `until_shut`.
