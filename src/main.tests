@@ -739,6 +739,25 @@ test "a tooth that the jaws won't wait for gets no second message" with scenario
   })
 }
 
+test "a filling is said to raise a tooth only if it did" with scenarios {
+  with_server(() => {
+    join(["ann", "bob"])
+    _ = send("ann", "next")
+    climb("ann", "a")
+    _ = send("ann", "numb red1b\nfill a2")
+    for player in ["ann", "bob"] {
+      heard = await_text(player, "55% on row a, 19% on row b, 27% on row c.")
+      expect heard.contains("ann has filled a2. [patience")
+    }
+
+    _ = send("ann", "fill a3")
+    for player in ["ann", "bob"] {
+      heard = await_text(player, "57% on row a, 18% on row b, 25% on row c.")
+      expect heard.contains("ann has filled a3, which now stands a notch taller.")
+    }
+  }, seed: 17)
+}
+
 // Returns a manticore's line in the ledger.
 fn entry(number: Int) -> Text {
   ledger = ask("ann", "day")
