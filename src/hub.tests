@@ -61,12 +61,14 @@ fn true_ending(was: Dentist, before: Surgery, after: Surgery) -> Text? {
   :treating(Trouble { tooth, .. }, _, _) = was.job else return none
   if after.team.any(now => now.name == was.name and now.is_treating(tooth)) { return none }
   (earlier, later) = (latest_mouth(before), latest_mouth(after))
-  if later.enamel[tooth] != earlier.enamel[tooth] {
-    "{was.name} has filled {tooth_name(tooth)}"
-  } else if later.bite.heights[tooth] != earlier.bite.heights[tooth] {
-    "{was.name} has filed {tooth_name(tooth)} down a notch."
-  } else {
-    "{was.name} abandons {tooth_name(tooth)}."
+  is_filled = later.enamel[tooth] != earlier.enamel[tooth]
+  rise = Int(later.bite.heights[tooth]) - Int(earlier.bite.heights[tooth])
+  match (is_filled, rise) {
+    (true, 1) => "{was.name} has filled {tooth_name(tooth)}, which now stands a notch taller."
+    (true, 0) => "{was.name} has filled {tooth_name(tooth)}."
+    (false, -1) => "{was.name} has filed {tooth_name(tooth)} down a notch."
+    (false, 0) => "{was.name} abandons {tooth_name(tooth)}."
+    else => panic("no treatment does that to a tooth")
   }
 }
 
@@ -127,4 +129,19 @@ test "however a treatment ends, everyone is told truly, once, as it ends" (
     play(edit hub, turn.player.name, turn.move)
     for _ in 0..turn.pause { tick(edit hub) }
   }
+}
+
+test "whatever a tooth's height, the team is told just what a treatment did to it" {
+  (row, column) = (each(Row.all), each(0..teeth_per_row))
+  var hub = Hub { surgery: Surgery(7) }
+  check_endings(edit hub, (state, tx) => state.join(edit tx, "ann"))
+  act(edit hub, "ann", :call_next)
+  act(edit hub, "ann", :climb(row))
+  tick(edit hub)
+  for ailment in List.filled(each(0..=2), Ailment.pressure) + [:cavity] {
+    play(edit hub, "ann", :treat(column, ailment))
+    while hub.surgery.dentist("ann").job is not none { tick(edit hub) }
+  }
+
+  expect latest_mouth(hub.surgery).enamel[row.tooth(column)] == :filled
 }
