@@ -62,6 +62,8 @@
 - Whenever a treatment ends unfinished, everyone on the team is told as it ends, as in "ann abandons
   a4." "The jaws won't wait" counts as that. Someone who quits is told only "Goodbye."
 - A tooth takes one dentist at a time and one filling, and can't be filed past a stump.
+- The team is told that a filled tooth stands taller just when it does, and otherwise only that it's
+  filled.
 - Patience starts at 100, its most, and loses 1 every 5 seconds. Numbing costs 2, a tap 3 (5 with a
   flinch), a treatment 1 (12 if the tooth isn't numb), a swallow that no colleague called before the
   beast's own warning 4, and closing on the team 15. At 0, the beast leaves.

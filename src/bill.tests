@@ -21,7 +21,7 @@ test "a trouble that the team caused is neither paid for nor a wrong guess" {
   var visit = Visit(Patient { name: "Max", mouth: sample_mouth() }, edit rng)
   visit.chart.guess(trouble("c4", :pressure))
   expect Bill(visit, 20) == Bill { fee: 20, is_cured: false, found: 0, wrong_guesses: 1 }
-  for _ in 0..2 { _ = visit.finish_treatment(trouble("a7", :pressure)) }
+  for _ in 0..2 { _ = visit.finish_treatment("ann", trouble("a7", :pressure)) }
   _ = visit.tick(edit rng)
   expect Bill(visit, 20) == Bill { fee: 20, is_cured: false, found: 1, wrong_guesses: 0 }
 }

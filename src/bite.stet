@@ -35,6 +35,10 @@ pub fn Bite.percent_on(self, row: Row) -> Int {
 
 pub fn Bite.can_lower(self, tooth: Tooth) -> Bool { @heights[tooth].lower is not none }
 
+pub fn Bite.is_taller_than(self, other: Bite, tooth: Tooth) -> Bool {
+  Int(@heights[tooth]) > Int(other.heights[tooth])
+}
+
 // Whether the tooth's share of this bite is smaller than its share of the other.
 spec fn Bite.presses_less(self, other: Bite, tooth: Tooth) -> Bool {
   @contact(tooth) * other.total_contact() < other.contact(tooth) * @total_contact()

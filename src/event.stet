@@ -1,7 +1,7 @@
 // What players can ask for, why they may be refused, and what can happen.
 import ./bill { Bill }
 import ./day { Number }
-import ./dentist { Job }
+import ./dentist { Depth, Job }
 import ./mouth { Complaint, Trouble }
 import ./nerve { Nerve }
 import ./temper { Comfort }
@@ -66,7 +66,8 @@ pub type Event =
   | arrived(patient: Text)
   | dismissed(who: Text)
   | began(who: Text, job: Job)
-  | finished(who: Text, job: Job)
+  | climbed(who: Text, to: Depth)
+  | treated(who: Text, suspect: Trouble, is_taller: Bool)
   | will_finish(who: Text, tooth: Tooth)
   | abandoned(who: Text, tooth: Tooth)
   | no_time_to_finish(who: Text, tooth: Tooth)  // This takes the place of `abandoned`.

@@ -10,7 +10,7 @@ Inside
   numb NERVE         silence its teeth until the next swallow: `numb red1`
   wake NERVE         undo that
   tap TOOTH          jar it and its two neighbors: it flinches if one aches
-  fill TOOTH         cure a cavity, and leave the tooth a notch taller
+  fill TOOTH         cure a cavity, and add a notch if the tooth can go higher
   file TOOTH         take a notch off, and shift pressure onto the others
 Outside
   sing, scratch, praise

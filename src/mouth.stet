@@ -160,7 +160,7 @@ pub spec fn Mouth.is_treated_from(self, was: Mouth, tooth: Tooth, treatment: Ail
   }
 }
 
-// Fills or files a tooth. A filling leaves it a notch taller, so both change the bite.
+// Fills or files a tooth. A filling leaves it a notch taller, if it can go higher.
 pub fn Mouth.treat(edit self, suspect: Trouble) {
   require @can_treat(suspect)
   claim if suspect.ailment == :cavity { not @has(suspect.tooth, :cavity) }

@@ -1,8 +1,9 @@
 // Puts events into words. What a player is told depends on whether they're watching from outside.
 import ./bill { Bill }
-import ./dentist { Dentist, Job, row_at }
+import ./dentist { Dentist, Depth, Job, row_at }
 import ./event { Event }
 import ./jaws { warning_seconds }
+import ./mouth { Trouble }
 import ./surgery { Surgery }
 import ./tooth { tooth_name }
 import ./views
@@ -27,7 +28,8 @@ fn describe(event: Event) -> Text {
     :arrived(patient) => "{patient} pads in, glowers at everyone, and opens wide."
     :dismissed(who) => "{who} unties the bib. That's all for today."
     :began(who, job) => describe_start(who, job)
-    :finished(who, job) => describe_finish(who, job)
+    :climbed(who, to) => describe_arrival(who, to)
+    :treated(who, suspect, is_taller) => describe_treatment(who, suspect, is_taller)
     :will_finish(who, tooth) => "{who} will finish {tooth_name(tooth)}, and then climb out."
     :abandoned(who, tooth) => "{who} abandons {tooth_name(tooth)}."
     :no_time_to_finish(who, tooth) => "The jaws won't wait, so {who} abandons {tooth_name(tooth)}."
@@ -76,18 +78,21 @@ fn describe_start(who: Str, job: Job) -> Text {
   }
 }
 
-fn describe_finish(who: Str, job: Job) -> Text {
-  match job {
-    :climbing(to) => match row_at(to) {
-      none => "{who} is outside, dripping."
-      some(:a) => "{who} is in row a, ankle-deep in drool."
-      some(:b) => "{who} is in row b, beside most of a helmet."
-      some(:c) => "{who} is in row c, under the swinging uvula."
-    }
-    :treating(suspect, _, _) => match suspect.ailment {
-      :cavity => "{who} has filled {tooth_name(suspect.tooth)}, which now stands a notch taller."
-      :pressure => "{who} has filed {tooth_name(suspect.tooth)} down a notch."
-    }
+fn describe_arrival(who: Str, depth: Depth) -> Text {
+  match row_at(depth) {
+    none => "{who} is outside, dripping."
+    some(:a) => "{who} is in row a, ankle-deep in drool."
+    some(:b) => "{who} is in row b, beside most of a helmet."
+    some(:c) => "{who} is in row c, under the swinging uvula."
+  }
+}
+
+fn describe_treatment(who: Str, suspect: Trouble, is_taller: Bool) -> Text {
+  tooth = tooth_name(suspect.tooth)
+  match suspect.ailment {
+    :cavity if is_taller => "{who} has filled {tooth}, which now stands a notch taller."
+    :cavity => "{who} has filled {tooth}."
+    :pressure => "{who} has filed {tooth} down a notch."
   }
 }
 
@@ -95,11 +100,7 @@ fn describe_finish(who: Str, job: Job) -> Text {
 fn patience_after(event: Event, surgery: Surgery) -> Text {
   visit = surgery.visit else return ""
   match event {
-    :tapped(_, _, _)
-        | :numbed(_, _)
-        | :finished(_, :treating(_, _, _))
-        | :soothed(_, _, _)
-        | :shut => {
+    :tapped(_, _, _) | :numbed(_, _) | :treated(_, _, _) | :soothed(_, _, _) | :shut => {
       " [patience {visit.temper.patience}]"
     }
     else => ""
@@ -121,9 +122,9 @@ fn follow_up(event: Event, surgery: Surgery, listener: Dentist) -> List<Text> {
   visit = surgery.visit else return []
   match event {
     :arrived(_) => ["Its nerves:", views.nerves(visit.mouth), views.look(surgery, listener)]
-    :finished(who, :climbing(0)) if who == listener.name => views.signs(visit)
+    :climbed(who, 0) if who == listener.name => views.signs(visit)
     :stopped_minding(who, _) if who == listener.name and listener.job is none => views.signs(visit)
-    :finished(_, :treating(_, _, _)) => [views.bite(visit.mouth)] + complaints(visit, listener)
+    :treated(_, _, _) => [views.bite(visit.mouth)] + complaints(visit, listener)
     :numbed(_, _) if not surgery.team.any(dentist => dentist.is_watching()) => {
       ["Did that help? Someone will have to climb `out` and see."]
     }

@@ -649,9 +649,11 @@ fn work_a_second(edit dentist: Dentist, edit visit: Visit) -> List<Event> {
     events += abandonment(dentist)
     _ = dentist.end_job()
   } else {
-    job = dentist.tick() else return []
-    events.push(:finished(dentist.name, job))
-    if job is :treating(suspect, _, _) { events += visit.finish_treatment(suspect) }
+    match dentist.tick() {
+      none => return []
+      :climbing(to) => events.push(:climbed(dentist.name, to))
+      :treating(suspect, _, _) => events += visit.finish_treatment(dentist.name, suspect)
+    }
   }
 
   if was_finishing { events.push(:began(dentist.name, :climbing(0))) }

@@ -92,8 +92,9 @@ test "filing takes 4 seconds and filling 8, and only then does that one tooth ch
 
   expected.bite.heights[at("b3")] = if ailment == :cavity { :proud } else { :low }
   if ailment == :cavity { expected.enamel[at("b3")] = :filled }
-  expect surgery.tick() is [:finished("ann", :treating(done, _, _)), ..]
+  expect surgery.tick() is [:treated("ann", done, is_taller), ..]
     and done == trouble("b3", ailment)
+    and is_taller == (ailment == :cavity)
   expect in_chair(surgery).mouth == expected
 }
 
@@ -257,8 +258,7 @@ test "a treatment that's finished after `out` does just what it would have done 
   while staying.dentist("ann").job is not none {
     expect going.act("ann", :climb_out) fails :on_the_way
     var expected = staying.tick()
-    if expected.first() == :finished("ann", :treating(suspect, 1, :stay)) {
-      expected[0] = :finished("ann", :treating(suspect, 1, :climb_out))
+    if expected is [:treated("ann", done, _), ..] and done == suspect {
       expected.push(:began("ann", :climbing(0)))
     }
 
@@ -266,7 +266,7 @@ test "a treatment that's finished after `out` does just what it would have done 
   }
 
   expect wait(edit going, depth_of(row) - 1) == []
-  expect going.tick() == [:finished("ann", :climbing(0))]
+  expect going.tick() == [:climbed("ann", 0)]
   _ = wait(edit staying, depth_of(row))
   expect going.visit == staying.visit and staying.dentist("ann").depth == depth_of(row)
 }
@@ -291,9 +291,7 @@ fn mid_treatment(row: Row, ailment: mouth.Ailment, spent: Int, until_shut: Int) 
   surgery
 }
 
-fn has_treatment(events: [Event]) -> Bool {
-  events.any(event => event is :finished(_, :treating(_, _, _)))
-}
+fn has_treatment(events: [Event]) -> Bool { events.any(event => event is :treated(_, _, _)) }
 
 test "near a swallow, `out` finishes just the treatments that cost nobody their escape" {
   row = each(Row.all)
@@ -435,7 +433,7 @@ fn Spectator.watch(edit self, surgery: Surgery, events: [Event]) {
       :arrived(_) => self = Spectator { troubles: Set.of(in_chair(surgery).mouth.troubles()) }
       :closing(_) => @seconds_since_warning = 0
       :shut => expect @seconds_since_warning.take() == 12
-      :guessed(_, suspect) | :finished(_, :treating(suspect, _, _)) => @guesses.add(suspect)
+      :guessed(_, suspect) | :treated(_, suspect, _) => @guesses.add(suspect)
       :departed(_, _) => @check_chart(surgery.last_visit else panic("it left no chart"))
       else => {}
     }

@@ -7,7 +7,7 @@ test "a chart shows what was found, missed, caused and imagined" {
   var visit = Visit(Patient { name: "Max", mouth: sample_mouth() }, edit rng)
   visit.chart.guess(trouble("b2", :cavity))
   visit.chart.guess(trouble("c4", :pressure))
-  for _ in 0..2 { _ = visit.finish_treatment(trouble("a7", :pressure)) }
+  for _ in 0..2 { _ = visit.finish_treatment("ann", trouble("a7", :pressure)) }
   _ = visit.tick(edit rng)
   expect final_chart(visit) == """
     --- The chart of Max: still in pain ---

@@ -116,12 +116,14 @@ pub fn Visit.begin_treatment(self, edit dentist: Dentist, suspect: Trouble) -> L
   [:began(dentist.name, job)]
 }
 
-pub fn Visit.finish_treatment(edit self, suspect: Trouble) -> List<Event> {
+pub fn Visit.finish_treatment(edit self, who: Str, suspect: Trouble) -> List<Event> {
+  earlier = @mouth.bite
   @mouth.treat(suspect)
+  treated = Event.treated(who, suspect, @mouth.bite.is_taller_than(earlier, suspect.tooth))
   @chart.guess(suspect)
   is_painless = @mouth.is_numb(suspect.tooth)
   @temper.annoy(if is_painless { :painless_treatment } else { :painful_treatment })
-  if is_painless { [] } else { [:howled] }
+  if is_painless { [treated] } else { [treated, :howled] }
 }
 
 fn Visit.tick_mood(edit self, edit rng: Rng) -> List<Event> {
