@@ -122,6 +122,19 @@ test "a flood of lines is slowed down, and none is lost" with scenarios {
   })
 }
 
+test "a player is told again if more lines are dropped a minute later" with scenarios {
+  with_server(() => {
+    join(["ann", "bob"])
+    for lines in [1100, 600] {
+      heard = send("ann", "say x\n".repeat(lines))
+      wait(1m, jumps: 1000)
+      expect (heard + receive("ann")).count("Slow down. Your lines are being dropped.") == 1
+    }
+
+    expect not receive("bob").contains("Slow down.")
+  }, seed: 7)
+}
+
 // Joins, sends these lines, and stays until the server hangs up.
 fn drop_in(name: Str, lines: Str) {
   visitor = net.connect("127.0.0.1", 8090)
