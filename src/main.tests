@@ -135,6 +135,35 @@ test "a player is told again if more lines are dropped a minute later" with scen
   }, seed: 7)
 }
 
+type Paste = Int where 0 <= it <= 40
+type Lull = Int where 0 <= it <= 7
+
+test "a player is told of each dropped line, unless they were told in the last 5 seconds" (
+  pastes: [(Paste, Lull); 12],
+) with scenarios {
+  with_server(() => {
+    join(["ann", "bob"])
+    _ = send("ann", "say x\n".repeat(1000))
+    var replies = List<(MonotonicTime, Text)>()
+    for number, (lines, lull) in pastes {
+      sent_at = Clock.monotonic()
+      replies.push((sent_at, send("ann", "say {number}\n".repeat(lines))))
+      wait(Duration.from_seconds(lull), jumps: 1000)
+    }
+
+    // What Bob never hears was dropped.
+    wait(4m, jumps: 2000)
+    heard = receive("bob")
+    var notices = List<MonotonicTime>()
+    for number, (sent_at, reply) in replies {
+      has_lost_lines = heard.count("says: {number}\n") < pastes[number].0
+      is_due = has_lost_lines and notices.all(told_at => sent_at - told_at >= 5s)
+      expect reply.count("Slow down.") == if is_due { 1 } else { 0 }
+      if is_due { notices.push(sent_at) }
+    }
+  })
+}
+
 // Joins, sends these lines, and stays until the server hangs up.
 fn drop_in(name: Str, lines: Str) {
   visitor = net.connect("127.0.0.1", 8090)
