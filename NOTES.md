@@ -28,7 +28,8 @@
 - A numb tooth sends no pain of its own, but the ache of a live tooth may still be felt in it.
 - The beast always rumbles a warning of its own. A colleague's comes earlier, and spares its patience.
 - If someone ignores the warning, the jaws close anyway, and the beast spits them out.
-- A player's lines are lost only beyond 1,000 that are waiting their turn, and the player is told.
+- A player's lines are lost only beyond 1,000 that are waiting their turn. They're told whenever one
+  is, unless they were told so in the last 5 seconds.
 - One person may hold all 100 places, each with its own pace.
 - The warning doesn't overtake a player's unread news, and no talk is skipped. So someone on a slow
   link may be warned late, or dropped.

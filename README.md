@@ -113,6 +113,7 @@ in ticks of the game's clock, which are about a second each.
   A slow network eats into the six seconds to spare, and the warning comes after any news that a
   player has yet to read.
 - Which command a line means, all of the wording, who is told what, and the pace of lines.
+- That a player is told when their lines are dropped, at most once in 5 seconds.
 - Joining and leaving: the minute for a name, the 100 places, and that each place keeps its pace.
 - Where the pressure threshold lies, which teeth a tap jars, how new mouths are made, and what
   costs or restores patience.

@@ -13,6 +13,7 @@ import ./surgery
 const time_to_join = 1m
 const full_notice = "The surgery is full. Try again later.\n"
 const overflow_notice = "Slow down. Your lines are being dropped."
+const time_between_overflow_notices = 5s
 
 // Other tasks can run between reads, so small ones keep a flood from stalling the team.
 const bytes_per_turn = 1024
@@ -81,8 +82,8 @@ fn obey_lines(edit connection: listener.Connection, name: Str, seat: Seat) {
 data Input {
   splitter: LineSplitter,
   inbox: Inbox,
-  is_overflowing: Bool = false,  // Whether the inbox has overflowed since it was last empty.
-  has_ended: Bool = false,       // A client that has finished sending may still be listening.
+  told_at: MonotonicTime? = none,  // When they were last told that lines were dropped.
+  has_ended: Bool = false,         // A client that has finished sending may still be listening.
 }
 
 // Waits for input or the next command's turn, and reads whatever has arrived.
@@ -102,20 +103,26 @@ fn Input.wait(edit self, edit connection: listener.Connection, name: Str) {
   }
 
   if connection.buffered_size() == 0 { return }
-  if @accept(connection.read_some(bytes_per_turn)) { handle(name, :mistake(overflow_notice)) }
+  if not @accept(connection.read_some(bytes_per_turn)) { @tell_of_overflow(name) }
 }
 
-// Returns whether these bytes made the inbox start to overflow.
+// Returns false if a line had to be dropped.
 fn Input.accept(edit self, bytes: [u8]) -> Bool {
-  if @inbox.is_empty() { @is_overflowing = false }
-  was_overflowing = @is_overflowing
+  var has_kept_all = true
   for byte in bytes {
     line = @splitter.push(byte) else continue
     order = command.interpret(line) else continue
-    if not @inbox.add(order) { @is_overflowing = true }
+    if not @inbox.add(order) { has_kept_all = false }
   }
 
-  @is_overflowing and not was_overflowing
+  has_kept_all
+}
+
+fn Input.tell_of_overflow(edit self, name: Str) {
+  now = Clock.monotonic()
+  if @told_at is some(last) and now - last < time_between_overflow_notices { return }
+  @told_at = now
+  handle(name, :mistake(overflow_notice))
 }
 
 fn handle(name: Str, order: Command) {
