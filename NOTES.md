@@ -1,10 +1,7 @@
 # Notes
 
 ## Open questions
-- Should `out` drop a treatment that the jaws leave no time for? A filling in row c and the climb
-  out take up to 14 seconds, and the warning lasts 12, so always finishing would break rule 3. For
-  now it's dropped, as "Climbing out" says. A longer warning wouldn't be enough by itself, since a
-  treatment can be started during one.
+None.
 
 ## Rules that must always hold
 1. Numbing a nerve silences exactly the teeth on its branches.
@@ -41,6 +38,12 @@
 - A day's manticores have different first names, and no new one has the whole name of a manticore
   from the day before.
 - A team may copy a returning manticore's old chart, since that never pays more than a cure.
+- `out` drops a treatment that the jaws leave no time for, even just before the warning.
+- An `out` that overtakes waiting lines acts on what the player is doing at that moment.
+- A manticore that gets up during a warning, or while its jaws are shut, leaves with that swallow, and
+  gives no second warning.
+- A last line with no newline is ignored, since it may be half a command.
+- A connection that gives no name within a minute just ends.
 
 ### The team and the chair
 - Anyone may take either side, call the next manticore or dismiss this one.
@@ -55,8 +58,8 @@
   cancels any `climb` or `mind` that it overtakes, and the other lines keep their order.
 - The beast holds still for 40 to 70 seconds. Its throat then bobs for 12, it warns for 12, and its
   jaws stay shut for 3. From the warning until they open, nobody can set off for a row.
-- A beast that gets up to leave starts its 12-second warning at once, unless a colleague has called
-  the coming swallow. Then it keeps to their countdown.
+- A beast that gets up to leave starts its 12-second warning at once, unless it has already warned
+  of this swallow. If a colleague has called the coming swallow, it keeps to their countdown.
 - Any nerve can be numbed from any row. A tooth can only be tapped or treated from its own row.
 - Filling takes 8 seconds and filing 4. A dropped job changes nothing, and all treatments are
   dropped when the beast gets up to leave.

@@ -10,6 +10,9 @@ Each player connects with something like `nc 127.0.0.1 9000`, and types a name. 
 commands. Leave out `--seed` for a different first manticore each time. There are no passwords, so
 anyone who can reach the address can play.
 
+A connection that gives no name within a minute just ends. A last line with no newline is ignored,
+since it may be half a command.
+
 ## Playing
 It's best with two or more. Those **inside** tap, numb, file and fill. Only those **outside** can see
 what hurts, what would soothe the beast, and when a swallow is coming, so they `say` it and `warn`.
