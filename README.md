@@ -89,10 +89,14 @@ in ticks of the game's clock, which are about a second each.
   got up. Repeating `out` then changes nothing. Once it has got up, `out` starts the climb at once.
 - Anyone who is filling or filing can abandon the tooth with one `climb`, whether or not they typed
   `out`. They start for that row, or during a warning, for the outside. Anyone else's `climb` is
-  refused during a warning.
+  refused during a warning. Unlike `out`, a `climb` waits its turn behind a player's other lines.
 - With or without `out`, a finished treatment changes its tooth exactly once, and goes on the chart.
   Unless the jaws shut just then, its dentist starts to climb out if they had typed `out`, and
   otherwise stays in their row.
+- Each treatment's end is announced exactly once, as it ends, whether a command, time or its dentist's
+  leaving ended it. The announcement has the right dentist and tooth, calls the treatment finished or
+  abandoned as it really was, and has the tooth standing taller just when it does. Its wording, and
+  that it reaches everyone on the team, are only tested.
 - Lowering a tooth lowers its share of the bite, and raises every other tooth's.
 - A tooth with a cavity can still take a filling, and a pressure point has something left to file.
 - The chart records exactly the troubles that were there on arrival or at the end of some tick, and
@@ -120,7 +124,7 @@ in ticks of the game's clock, which are about a second each.
 - Joining and leaving: the minute for a name, the 100 places, and that each place keeps its pace.
 - Where the pressure threshold lies, which teeth a tap jars, how new mouths are made, and what
   costs or restores patience.
-- When a climb to a row, a tap or a treatment is allowed, and how long a treatment takes.
+- When any other climb to a row, a tap or a treatment is allowed, and how long a treatment takes.
 - That a treatment finished after `out` costs the usual patience, and whether `out` drops the
   treatment of someone who is too late to escape anyway.
 - That the chart lists nothing twice, so that a bill counts nothing twice.

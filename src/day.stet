@@ -165,6 +165,10 @@ pub fn Day.call(edit self, number: Number, edit rng: Rng) -> Visit {
 // Records that the manticore in the chair has left it, and returns what it pays.
 pub fn Day.discharge(edit self, visit: Visit) -> Bill {
   claim @takings() == (old self).takings() + result.total() + @bonus()
+  claim every at, was in old @bookings {
+    @bookings[at] == was
+      or (was.place is :in_chair and @bookings[at] == Booking { ..was, place: :seen(visit) })
+  }
 
   edit booking = @bookings.first_where(booked => booked.place is :in_chair)
     else panic("during a day, only its own manticores take the chair")

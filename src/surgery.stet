@@ -3,6 +3,9 @@
 import random { Rng }
 import ./day { Booking, Day, Number, Place }
 import ./dentist { Dentist, Depth, depth_of, max_depth }
+import ./ending {
+  endings, is_true_of_player, is_true_of_second, tells_each_ending_once, treatments,
+}
 import ./event { Action, Event, Refusal }
 import ./jaws { Jaws }
 import ./mouth { Mouth, Trouble }
@@ -175,6 +178,8 @@ pub fn Surgery.leave(edit self, name: Str) -> List<Event> {
   claim @visit == old @visit
   claim every was in old @team { was.name == name or @team.has(was) }
   claim every dentist in @team { dentist.name != name }
+  claim tells_each_ending_once(result, old @team, @team)
+  claim every event in result { is_true_of_player(event, name) }
 
   abandoned = abandonments(@team.filter(dentist => dentist.name == name))
   @team.retain(dentist => dentist.name != name)
@@ -295,6 +300,12 @@ pub fn Surgery.act(edit self, name: Str, action: Action) -> List<Event> {
           and was.job is :treating(theirs, left, _)
           and @team[seat] == Dentist { ..was, job: :treating(theirs, left, :climb_out) })
     }
+  }
+
+  // The team is told once of a treatment that a command ends, and that it was abandoned.
+  claim if succeeds { tells_each_ending_once(result, old @team, @team) }
+  claim if succeeds {
+    every event in result { is_true_of_player(event, name) }
   }
 
   // Of all the commands, only `guess` writes on the chart, and it always does.
@@ -446,7 +457,15 @@ fn abandonment(dentist: Dentist) -> List<Event> {
   [:abandoned(dentist.name, suspect.tooth)]
 }
 
-fn abandonments(team: [Dentist]) -> List<Event> { team.flat_map(dentist => abandonment(dentist)) }
+fn abandonments(team: [Dentist]) -> List<Event> {
+  claim every tooth: Tooth { endings(result, tooth) == treatments(team, tooth) }
+  claim every event in result {
+    event is :abandoned(who, tooth)
+      and any dentist in team { dentist.name == who and dentist.is_treating(tooth) }
+  }
+
+  team.flat_map(dentist => abandonment(dentist))
+}
 
 // Someone who is treating a tooth finishes it first, if the manticore will let them.
 fn climb_out(edit dentist: Dentist, chair: Visit?) -> List<Event> {
@@ -501,6 +520,12 @@ pub fn Surgery.tick(edit self) -> List<Event> {
 
   claim every seat, dentist in @team {
     dentist.treatment() is none or dentist.treatment() == (old @team)[seat].treatment()
+  }
+
+  // The team is told once of each treatment that ends, and truly.
+  claim tells_each_ending_once(result, old @team, @team)
+  claim if old @visit is some(was) {
+    every event in result { is_true_of_second(event, old @team, was) }
   }
 
   // Just the treatments that end now are added to the guesses.
@@ -559,9 +584,29 @@ fn Surgery.tick_chair(edit self) -> List<Event> {
     every seat, was in old @team { has_worked_a_second(@team[seat], was, visit) }
   }
 
+  claim tells_each_ending_once(result, old @team, @team)
+  claim if old @visit is some(was) {
+    every event in result { is_true_of_second(event, old @team, was) }
+  }
+
+  claim if old @visit is some(was) {
+    @latest_visit() is some(now) and shows_work(now.mouth, was, old @team)
+  }
+
+  claim if old @visit is some(was) {
+    @latest_visit() is some(now) and every suspect: Trouble {
+      now.chart.guesses.has(suspect)
+        == (was.chart.guesses.has(suspect) or ends_now(suspect, was, old @team))
+    }
+  }
+
   edit visit = @visit else return []
   var events = work(edit @team, edit visit)
   events += visit.tick(edit @rng)
+  prove every tooth: Tooth {
+    endings(events, tooth) + treatments(@team, tooth) == treatments(old @team, tooth)
+  }
+
   if visit.jaws.phase != :shut { return events }
   if @team.any(dentist => not dentist.is_outside()) { visit.temper.annoy(:mouthful_of_dentist) }
   events += spit_out(edit @team)
@@ -625,6 +670,11 @@ fn work(edit team: List<Dentist>, edit visit: Visit) -> List<Event> {
   claim shows_work(visit.mouth, old visit, old team)
   claim team.size == old team.size
   claim every seat, was in old team { has_worked_a_second(team[seat], was, old visit) }
+  claim every tooth: Tooth {
+    endings(result, tooth) + treatments(team, tooth) == treatments(old team, tooth)
+  }
+
+  claim every event in result { is_true_of_second(event, old team, old visit) }
 
   var events = List<Event>()
   for seat, edit dentist in team {
@@ -634,6 +684,11 @@ fn work(edit team: List<Dentist>, edit visit: Visit) -> List<Event> {
       visit.chart.guesses.has(suspect)
         == ((old visit).chart.guesses.has(suspect)
           or ends_now(suspect, old visit, (old team)[..seat]))
+    }
+
+    invariant every event in events { is_true_of_second(event, old team, old visit) }
+    invariant every tooth: Tooth {
+      endings(events, tooth) + treatments(team, tooth) == treatments(old team, tooth)
     }
 
     events += work_a_second(edit dentist, edit visit)
@@ -661,6 +716,10 @@ fn work_a_second(edit dentist: Dentist, edit visit: Visit) -> List<Event> {
 }
 
 fn spit_out(edit team: List<Dentist>) -> List<Event> {
+  claim every tooth: Tooth {
+    endings(result, tooth) == treatments(old team, tooth) and treatments(team, tooth) == 0
+  }
+
   abandoned = abandonments(team)
   caught =
     team.filter(dentist => not dentist.is_outside()).map(dentist => Event.caught(dentist.name))

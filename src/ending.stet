@@ -1,0 +1,57 @@
+// Terms for the claims that the team is told truly, and exactly once, how each treatment ended.
+import ./dentist { Dentist }
+import ./event { Event }
+import ./tooth { Tooth }
+import ./visit { Visit }
+
+spec fn ended_tooth(event: Event) -> Tooth? {
+  match event {
+    :treated(_, suspect, _) => suspect.tooth
+    :abandoned(_, tooth) | :no_time_to_finish(_, tooth) => tooth
+    else => none
+  }
+}
+
+// How many times these events say that work on the tooth has ended.
+pub spec fn endings(events: [Event], tooth: Tooth) -> Int {
+  events.count(event => ended_tooth(event) == tooth)
+}
+
+pub spec fn treatments(team: [Dentist], tooth: Tooth) -> Int {
+  team.count(dentist => dentist.is_treating(tooth))
+}
+
+// Whether there's one ending for each treatment that the team had and no longer has, and no other.
+pub spec fn tells_each_ending_once(events: [Event], before: [Dentist], after: [Dentist]) -> Bool {
+  every tooth: Tooth {
+    endings(events, tooth) == max(treatments(before, tooth) - treatments(after, tooth), 0)
+  }
+}
+
+// Whether this is true of what a player did, if it's an ending. Only time finishes a treatment.
+pub spec fn is_true_of_player(event: Event, name: Str) -> Bool {
+  match event {
+    :treated(_, _, _) => false
+    :abandoned(who, _) | :no_time_to_finish(who, _) => who == name
+    else => true
+  }
+}
+
+// Whether this is true of the second that began with this team and visit, if it's an ending.
+pub spec fn is_true_of_second(event: Event, team: [Dentist], visit: Visit) -> Bool {
+  match event {
+    :treated(who, suspect, is_taller) => {
+      can_rise = visit.mouth.bite.heights[suspect.tooth].higher is not none
+      not visit.is_leaving
+        and is_taller == (suspect.ailment == :cavity and can_rise)
+        and any dentist in team { dentist.name == who and dentist.is_about_to_end(suspect) }
+    }
+    :abandoned(who, tooth) => any dentist in team {
+      dentist.name == who
+        and dentist.is_treating(tooth)
+        and (visit.is_leaving or dentist.work_left() > 1)
+    }
+    :no_time_to_finish(_, _) => false
+    else => true
+  }
+}
