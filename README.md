@@ -37,7 +37,8 @@ Cured or not, it leaves a chart of your guesses and its real troubles.
 
 If you type `out` while filling or filing, you finish the tooth and then climb out. But if the jaws
 won't wait that long, you abandon it and climb at once. To abandon a wrong tooth, `climb` to any row,
-even your own. After the `!!`, that also starts you climbing out.
+even your own. After the `!!`, that also starts you climbing out. Unlike `out`, a `climb` waits its
+turn behind any lines that you've pasted.
 
 ## A working day
 That visit was unpaid practice. `open` starts a day of 900 seconds, with four manticores in the
@@ -89,7 +90,7 @@ in ticks of the game's clock, which are about a second each.
   got up. Repeating `out` then changes nothing. Once it has got up, `out` starts the climb at once.
 - Anyone who is filling or filing can abandon the tooth with one `climb`, whether or not they typed
   `out`. They start for that row, or during a warning, for the outside. Anyone else's `climb` is
-  refused during a warning. Unlike `out`, a `climb` waits its turn behind a player's other lines.
+  refused during a warning.
 - With or without `out`, a finished treatment changes its tooth exactly once, and goes on the chart.
   Unless the jaws shut just then, its dentist starts to climb out if they had typed `out`, and
   otherwise stays in their row.
