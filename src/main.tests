@@ -36,6 +36,16 @@ fn join(players: [Str]) {
   for player in players { _ = receive(player) }
 }
 
+test "the exit code is 2 for a bad option, and 1 for an address that's in use" with scenarios {
+  with_server(() => {
+    for options in ["", "--listen nonsense"] {
+      expect scenarios.run_command(options).exit_code == 2
+    }
+
+    expect scenarios.run_command("--listen 127.0.0.1:8090").exit_code == 1
+  }, seed: 7)
+}
+
 test "players hear each other, and a mistake costs only some advice" with scenarios {
   with_server(() => {
     join(["ann", "bob"])
@@ -58,6 +68,17 @@ test "a name is free again once its player has quit or dropped" with scenarios {
     close("other")
     expect receive("bob") == "ann has gone home.\nann joins the team.\nann has gone home.\n"
   })
+}
+
+test "at the name prompt, only a line of over 400 bytes ends the connection" with scenarios {
+  with_server(() => {
+    join(["ann", "bob"])
+    reply = write_bytes("cat", "{"a".repeat(401)}\n", 200ms)
+    expect reply.bytes().ends_with("name?\nThat line is too long. Goodbye.\n") and reply.is_closed()
+    expect send("dan", "a".repeat(400))
+      .ends_with("name?\nA name is 1 to 16 letters, a to z. What's yours?\n")
+    expect send("dan", "dan").starts_with("dan joins the team.")
+  }, seed: 7)
 }
 
 test "bad names don't extend the minute for giving one" with scenarios {
@@ -99,6 +120,20 @@ test "nothing that follows `quit` is obeyed" with scenarios {
     expect send("ann", "quit\nsay boo") == "Goodbye.\n"
     expect receive("bob") == "ann has gone home.\n"
   })
+}
+
+test "a last line with no newline is ignored" with scenarios {
+  with_server(() => {
+    ann = net.connect("127.0.0.1", 8090)
+    ann.add("ann\n")
+    join(["bob"])
+    ann.add("say one\nsay two")
+    Net.shutdown(ann)
+    var heard = List<u8>()
+    while ann.next() is some(more) { heard += more }
+    expect heard.utf8_lossy().ends_with("bob joins the team.\nann says: one\nGoodbye.\n")
+    expect receive("bob") == "ann says: one\nann has gone home.\n"
+  }, seed: 7)
 }
 
 test "of those who ask for one name at once, one gets it" with scenarios {
@@ -692,6 +727,31 @@ test "an `out` that overtakes a flood still finishes the tooth" with scenarios {
   })
 }
 
+test "a `fill` that `out` overtakes is refused when its turn comes" with scenarios {
+  with_roxana(() => {
+    climb("ann", "a")
+    sent_at = Clock.monotonic()
+    var heard = send("ann", "{"say x\n".repeat(25)}fill a4\nout")
+    expect heard.contains("ann starts to climb out.") and heard.count("ann says: x") < 25
+    heard += await_text("ann", "ann is outside")
+    expect (Clock.monotonic() - sent_at).ms().ceil_div(1000) == 2
+    expect heard.contains("ann says: x\nYour hands are full. Wait a moment.\n")
+    expect not heard.contains("starts to fill")
+  })
+}
+
+test "`wake` undoes only a `numb` of the same nerve" with scenarios {
+  with_roxana(() => {
+    climb("ann", "a")
+    _ = send("ann", "numb red")
+    expect send("ann", "wake red1") == "Nobody has numbed that nerve. See `nerves`.\n"
+    _ = send("ann", "numb red1\nwake red")
+    expect receive("bob").ends_with("With red1 numb, it shrugs: nothing hurts.\n")
+    _ = send("ann", "wake red1")
+    expect receive("bob").ends_with("It points with its tail: a stab at a1, a throb at b8.\n")
+  })
+}
+
 // Bob has to be outside, to see the swallow coming.
 fn await_last_second_before_warning() {
   _ = await_text("bob", "Its throat bobs.")
@@ -1068,6 +1128,54 @@ test "a minder who is left free outside is shown the signs, once" with scenarios
     expect send("bob", line).count("It points") == showings
     expect not send("bob", "look").contains("minding number 2")
   })
+}
+
+test "minders whose manticore is called see its signs once, as it arrives" with scenarios {
+  with_server(() => {
+    join(["ann", "bob"])
+    _ = send("ann", "open\nmind 2")
+    _ = send("bob", "mind 2")
+    expect entry(2).ends_with("minded by ann, bob")
+    for heard in [send("ann", "next 2"), receive("bob")] {
+      expect heard.contains("Team: ann outside, bob outside.")
+      expect heard.count("a throb at b6, a stab at b7, a stab at c3") == 1
+      expect not heard.contains("stops minding")
+    }
+  }, seed: 7)
+}
+
+test "one that's dismissed while its jaws are shut leaves with that swallow" with scenarios {
+  with_server(() => {
+    join(["ann", "bob"])
+    _ = send("ann", "open\nnext")
+    _ = await_text("bob", "SNAP")
+    _ = send("bob", "dismiss")
+    var heard = await_in(1, "bob", "Roxana the Peevish has left.")
+    expect heard.contains("--- The chart of Roxana") and heard.contains("It pays 0 gold")
+    wait(20s)
+    heard += receive("bob")
+    for sign in ["!!", "SNAP", "creak open"] { expect not heard.contains(sign) }
+  }, seed: 7)
+}
+
+test "with nobody there, closing time still ends the visit, and it comes back" with scenarios {
+  with_server(() => {
+    join(["ann", "bob"])
+    _ = send("ann", "open")
+    _ = send("bob", "mind 1")
+    wait_for_second(885)
+    _ = send("ann", "next 1\nquit")
+    _ = send("bob", "quit")
+    wait(40s)
+    expect send("cat", "cat").contains("The chair is empty.")
+    ledger = send("cat", "day").lines()
+    expect ledger[0] == "--- Day 1: 0 seconds left, takings 0 gold ---"
+    expect ledger[1].ends_with("left still in pain, paid 0")
+    expect ledger[2..5].all(line => line.ends_with("walked out, paid 0"))
+    expect send("cat", "chart 1").starts_with("--- The chart of Roxana")
+    booking = send("cat", "open").lines()[2]
+    expect booking.starts_with("1  Roxana") and booking.contains("fee 10  return visit")
+  }, seed: 7)
 }
 
 test "one that's minded all day goes home at closing time, and none comes back" with scenarios {
