@@ -1,0 +1,53 @@
+// Climbing in and out, and the treatments that are abandoned for it.
+part of surgery
+
+// Where a `climb` to this row leads. During a warning, it's only for abandoning a tooth.
+fn destination(dentist: Dentist, row: Row, jaws: Jaws) -> Depth {
+  match jaws.phase {
+    :relaxed | :gulping => depth_of(row)
+    :closing if dentist.job is :treating(_, _, _) => 0
+    :closing => fail Refusal.jaws_closing
+    :shut => fail Refusal.jaws_shut
+  }
+}
+
+fn climb(edit dentist: Dentist, to: Depth) -> List<Event> {
+  if dentist.depth == to and dentist.job is none { fail Refusal.already_there }
+  abandoned = abandonment(dentist)
+  abandoned + start_climb(edit dentist, to)
+}
+
+// Someone who is treating a tooth finishes it first, if the manticore will let them.
+fn climb_out(edit dentist: Dentist, chair: Visit?) -> List<Event> {
+  :treating(suspect, seconds_left, _) = dentist.job else return climb(edit dentist, 0)
+  visit = chair else panic("a treatment needs a manticore in the chair")
+  if visit.is_leaving { return climb(edit dentist, 0) }
+  if dentist.is_finishing() { fail Refusal.on_the_way }
+  if not visit.jaws.leave_time_to_finish(seconds_left, dentist.depth) {
+    return [Event.no_time_to_finish(dentist.name, suspect.tooth)] + start_climb(edit dentist, 0)
+  }
+
+  dentist.job = :treating(suspect, seconds_left, :climb_out)
+  [:will_finish(dentist.name, suspect.tooth)]
+}
+
+fn start_climb(edit dentist: Dentist, to: Depth) -> List<Event> {
+  dentist.job = :climbing(to)
+  [:began(dentist.name, :climbing(to))]
+}
+
+// What to tell the team if this player's job is cut short.
+fn abandonment(dentist: Dentist) -> List<Event> {
+  :treating(suspect, _, _) = dentist.job else return []
+  [:abandoned(dentist.name, suspect.tooth)]
+}
+
+fn abandonments(team: [Dentist]) -> List<Event> {
+  claim every tooth: Tooth { endings(result, tooth) == treatments(team, tooth) }
+  claim every event in result {
+    event is :abandoned(who, tooth)
+      and any dentist in team { dentist.name == who and dentist.is_treating(tooth) }
+  }
+
+  team.flat_map(dentist => abandonment(dentist))
+}

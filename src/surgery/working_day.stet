@@ -1,0 +1,47 @@
+// Opening and closing a day, and calling a manticore to the chair.
+part of surgery
+
+fn Surgery.open_day(edit self, name: Str) -> List<Event> {
+  if @is_day_running() { fail Refusal.day_running }
+  if @visit is not none { fail Refusal.practicing }
+  @day = Day(@day, edit @rng)
+  [:day_opened(name)]
+}
+
+fn Surgery.close_day(edit self, name: Str) -> List<Event> {
+  edit today = @day else fail Refusal.no_day
+  if not today.is_running() { fail Refusal.no_day }
+  if today.is_closed() { fail Refusal.already_closed }
+  today.close()
+  [Event.closed_early(name)] + follow_day(today, edit @visit, edit @team)
+}
+
+// Does what follows from a change to a day that was running.
+fn follow_day(today: Day, edit chair: Visit?, edit team: List<Dentist>) -> List<Event> {
+  claim every event in result { event is :stopped_minding(_, _) | :day_ended }
+  claim team.size == old team.size
+  claim every seat, was in old team { team[seat].depth == was.depth and team[seat].job == was.job }
+
+  if today.is_closed() and edit chair is some(visit) { visit.is_leaving = true }
+  var events = release_minders(today, edit team)
+  if not today.is_running() { events.push(:day_ended) }
+  events
+}
+
+fn Surgery.call(edit self, number: Number) -> List<Event> {
+  edit today = @day else fail Refusal.no_day
+  if not today.is_running() { fail Refusal.no_day }
+  if @visit is not none { fail Refusal.chair_taken }
+  @visit = today.call(number, edit @rng)
+  _ = release_minders(today, edit @team)  // Its arrival shows them the signs.
+  [:arrived(today.booking(number).patient.name)]
+}
+
+fn Surgery.practice(edit self) -> List<Event> {
+  proved require @day?.first_waiting() is none
+
+  if @visit is not none { fail Refusal.chair_taken }
+  patient = next_patient(edit @rng, @cures)
+  @visit = Visit(patient, edit @rng)
+  [:arrived(patient.name)]
+}
