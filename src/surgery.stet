@@ -14,7 +14,7 @@ import ./tooth { Row, Tooth }
 import ./visit { Visit }
 
 part surgery/act, surgery/working_day, surgery/minding, surgery/climbing, surgery/tick
-part surgery/specs/state, surgery/specs/tick
+part surgery/specs/state, surgery/specs/act, surgery/specs/tick
 
 pub type Surgery {
   pub readonly team: List<Dentist> = [],

@@ -1,0 +1,168 @@
+// What a command does, in terms that only proofs use. It takes the surgery from `before` to
+// `after`, and comes from the player at `seat`.
+part of surgery
+
+// No command hurries the jaws, or gets in another player's way. It can only free a minder, whose
+// manticore has left the waiting room.
+spec fn leaves_others_alone(before: Surgery, after: Surgery, name: Str) -> Bool {
+  (before.visit is none or after.jaws() == before.jaws())
+    and after.team.size == before.team.size
+    and every seat, was in before.team {
+      was.name == name
+        or after.team[seat] == Dentist { ..was, minding: if_waiting(after.day, was.minding) }
+    }
+}
+
+// `out` leads outside, and only a player's own `climb` turns them back, so a line that `out`
+// overtook can't.
+spec fn moves_as_asked(
+  before: Surgery,
+  after: Surgery,
+  seat: Size,
+  action: Action,
+  is_accepted: Bool,
+) -> Bool {
+  (was, now) = (before.team[seat], after.team[seat])
+  match action {
+    :climb(row) => obeys_climb(before, was, now, row, is_accepted)
+    :climb_out => {
+      turns_nobody_back(before, after)
+        and gets_out(before, after, was, now)
+        and finishes_if_it_can(before, was, now, is_accepted)
+    }
+    else => turns_nobody_back(before, after)
+  }
+}
+
+// Anyone who is filling or filing can abandon the tooth with one `climb`. During a warning, anyone
+// else's is refused. An accepted climb replaces both the treatment and the `out`.
+spec fn obeys_climb(
+  before: Surgery,
+  was: Dentist,
+  now: Dentist,
+  row: Row,
+  is_accepted: Bool,
+) -> Bool {
+  is_warning = before.jaws()?.phase == :closing
+  (if is_accepted {
+    now.job == :climbing(if is_warning { 0 } else { depth_of(row) })
+  })
+    and if was.treatment() is not none {
+      is_accepted and now.treatment() is none
+    } else if is_warning {
+      not is_accepted
+    }
+}
+
+spec fn turns_nobody_back(before: Surgery, after: Surgery) -> Bool {
+  every seat, was in before.team {
+    now = after.team[seat]
+    (if before.is_escaping(was) { after.is_escaping(now) }) and every seconds: Int {
+      if was.is_out_within(seconds) { now.is_out_within(seconds) }
+    }
+  }
+}
+
+// Nothing keeps a player from climbing out, and only their own treatment delays it. Whoever has
+// time for the climb alone escapes, whatever they were doing.
+spec fn gets_out(before: Surgery, after: Surgery, was: Dentist, now: Dentist) -> Bool {
+  now.is_out_within(was.work_left() + max_depth)
+    and if was.depth <= before.time_to_escape() { after.is_escaping(now) }
+}
+
+// If there's time for their treatment too, `out` leaves it running as it was, and repeating it is
+// refused. Once the manticore has got up, no tooth will be finished, so the climb starts at once.
+spec fn finishes_if_it_can(before: Surgery, was: Dentist, now: Dentist, is_accepted: Bool) -> Bool {
+  (if was.is_finishing() { is_accepted != (before.visit?.is_leaving == false) })
+    and if before.visit?.is_leaving == true {
+      was.is_outside() or (is_accepted and now.job == :climbing(0))
+    } else if before.visit is not none and was.job is :treating(suspect, left, _) {
+      if left + was.depth <= before.time_to_escape() {
+        now == Dentist { ..was, job: :treating(suspect, left, :climb_out) }
+      }
+    }
+}
+
+// `fill` and `file` start work on the tooth that was named, and nothing else starts any.
+spec fn starts_work_as_asked(
+  before: Surgery,
+  after: Surgery,
+  seat: Size,
+  action: Action,
+  is_accepted: Bool,
+) -> Bool {
+  if is_accepted and action is :treat(suspect) {
+    return after.team[seat].job is :treating(begun, _, :stay) and begun == suspect
+  }
+
+  every other, was in before.team {
+    now = after.team[other]
+    now.treatment() is none
+      or now == was
+      or (action == :climb_out
+        and was.job is :treating(theirs, left, _)
+        and now == Dentist { ..was, job: :treating(theirs, left, :climb_out) })
+  }
+}
+
+// `numb` and `wake` do just what they say. No other command changes the mouth, nor does a refusal.
+// Anyone inside with free hands can numb a live nerve, or wake a numb one.
+spec fn numbs_as_asked(
+  before: Surgery,
+  after: Surgery,
+  seat: Size,
+  action: Action,
+  is_accepted: Bool,
+) -> Bool {
+  was = before.visit else return true
+  now = after.visit else return false
+  is_able = not was.is_leaving and before.team[seat].is_ready()
+  match action {
+    :attend(:numb(nerve)) => {
+      (if is_able { is_accepted == not was.mouth.numbed.has(nerve) })
+        and if is_accepted {
+          now.mouth.is_numbed_from(was.mouth, nerve)
+        } else {
+          now.mouth == was.mouth
+        }
+    }
+    :attend(:wake(nerve)) => {
+      (if is_able { is_accepted == was.mouth.numbed.has(nerve) })
+        and if is_accepted {
+          now.mouth.is_woken_from(was.mouth, nerve)
+        } else {
+          now.mouth == was.mouth
+        }
+    }
+    else => now.mouth == was.mouth
+  }
+}
+
+// Of all the commands, only `guess` writes on the chart, and it always does.
+spec fn guesses_as_asked(before: Surgery, after: Surgery, action: Action) -> Bool {
+  was = before.visit else return true
+  after.visit is some(now) and every suspect: Trouble {
+    now.chart.guesses.has(suspect)
+      == (was.chart.guesses.has(suspect) or action == :attend(:guess(suspect)))
+  }
+}
+
+// The team is told once of a treatment that a command ends, and that it was abandoned. A
+// colleague's warning calls out the real countdown, and a tap reports what the tooth really feels.
+spec fn reports_truly(
+  events: [Event],
+  before: Surgery,
+  after: Surgery,
+  name: Str,
+  action: Action,
+) -> Bool {
+  tells_each_ending_once(events, before.team, after.team)
+    and every event in events { is_true_of_player(event, name) }
+    and match action {
+      :attend(:warn) => after.countdown() is some(seconds) and events == [:warned(name, seconds)]
+      :attend(:tap(tooth)) => {
+        before.visit is some(was) and events == [:tapped(name, tooth, was.mouth.tap(tooth))]
+      }
+      else => true
+    }
+}
