@@ -1,71 +1,17 @@
 // A second's work, in the chair and then in the waiting room.
 part of surgery
 
-// Lets a second pass. The team moves first, so the warning's last second counts.
+// Lets a second pass. The team moves first, so the warning's last second counts. specs/tick.stet
+// spells out the claims.
 pub fn Surgery.tick(edit self) -> List<Event> {
+  claim has_spent_a_second(old self, self, result)
+
   // A warning is announced as it begins.
   claim if @jaws()?.phase == :closing and (old self).jaws()?.phase != :closing {
     result.has(:closing(true)) or result.has(:closing(false))
   }
 
-  // A manticore with no patience left gets up to leave.
-  claim if old @visit?.temper.patience == 0 { @latest_visit() is some(now) and now.is_leaving }
-
-  // Whoever is on their way out gets a second closer, and isn't caught if that was enough.
-  claim @team.size == old @team.size
-  claim every seat, was in old @team {
-    every seconds: Int {
-      if was.is_out_within(seconds) { @team[seat].is_out_within(seconds - 1) }
-    }
-  }
-
-  claim every event in result {
-    if event is :caught(who) { (old self).is_too_late(who) }
-  }
-
-  // Whoever is escaping goes on escaping, whatever the manticore does.
-  claim every seat, was in old @team {
-    if (old self).is_escaping(was) { @is_escaping(@team[seat]) }
-  }
-
-  // Each treatment counts down, and is gone once it has ended, so it can't take effect again.
-  claim if old @visit is some(visit) and @visit is some(now) and now.jaws.phase != :shut {
-    every seat, was in old @team { has_worked_a_second(@team[seat], was, visit) }
-  }
-
-  // The teeth change by exactly the treatments that end now, and no job moves to another tooth.
-  claim if old @visit is some(was) {
-    @latest_visit() is some(now) and shows_work(now.mouth, was, old @team)
-  }
-
-  claim every seat, dentist in @team {
-    dentist.treatment() is none or dentist.treatment() == (old @team)[seat].treatment()
-  }
-
-  // The team is told once of each treatment that ends, and truly.
-  claim tells_each_ending_once(result, old @team, @team)
-  claim if old @visit is some(was) {
-    every event in result { is_true_of_second(event, old @team, was) }
-  }
-
-  // Just the treatments that end now are added to the guesses.
-  claim if old @visit is some(was) {
-    @latest_visit() is some(now) and every suspect: Trouble {
-      now.chart.guesses.has(suspect)
-        == (was.chart.guesses.has(suspect) or ends_now(suspect, was, old @team))
-    }
-  }
-
-  // The nerves stay where they are, and only a swallow wakes them.
-  claim if old @visit is some(was) {
-    @latest_visit() is some(now)
-      and now.mouth.roots == was.mouth.roots
-      and if now.jaws.phase == :shut and was.jaws.phase != :shut {
-        now.mouth.numbed.is_empty()
-      } else {
-        now.mouth.numbed == was.mouth.numbed
-      }
-  }
+  claim if old @visit is some(was) { @latest_visit() is some(now) and keeps_its_nerves(now, was) }
 
   // The chair goes first, so closing time doesn't drop a treatment in its last second.
   was_running = @is_day_running()
@@ -79,46 +25,14 @@ pub fn Surgery.tick(edit self) -> List<Event> {
 }
 
 fn Surgery.tick_chair(edit self) -> List<Event> {
-  // These repeat the claims of `tick` that are slow to prove in one piece.
-  claim if old @visit?.temper.patience == 0 { @latest_visit() is some(now) and now.is_leaving }
-  claim every event in result {
-    if event is :caught(who) { (old self).is_too_late(who) }
-  }
-
+  // `tick` relies on these for `has_spent_a_second`, which is too slow to prove in one piece.
   claim @team.size == old @team.size
-  claim every seat, was in old @team {
-    every seconds: Int {
-      if was.is_out_within(seconds) { @team[seat].is_out_within(seconds - 1) }
-    }
-  }
-
-  claim every seat, dentist in @team {
-    dentist.treatment() is none or dentist.treatment() == (old @team)[seat].treatment()
-  }
-
-  claim every seat, was in old @team {
-    if (old self).is_escaping(was) { @is_escaping(@team[seat]) }
-  }
-
-  claim if old @visit is some(visit) and @visit is some(now) and now.jaws.phase != :shut {
-    every seat, was in old @team { has_worked_a_second(@team[seat], was, visit) }
-  }
-
-  claim tells_each_ending_once(result, old @team, @team)
-  claim if old @visit is some(was) {
-    every event in result { is_true_of_second(event, old @team, was) }
-  }
-
-  claim if old @visit is some(was) {
-    @latest_visit() is some(now) and shows_work(now.mouth, was, old @team)
-  }
-
-  claim if old @visit is some(was) {
-    @latest_visit() is some(now) and every suspect: Trouble {
-      now.chart.guesses.has(suspect)
-        == (was.chart.guesses.has(suspect) or ends_now(suspect, was, old @team))
-    }
-  }
+  claim gets_up_if_fed_up(old self, self)
+  claim lets_them_escape(old self, self)
+  claim catches_only_the_late(old self, result)
+  claim counts_treatments_down(old self, self)
+  claim applies_finished_work(old self, self)
+  claim tells_endings_truly(old self, self, result)
 
   edit visit = @visit else return []
   var events = work(edit @team, edit visit)
@@ -153,6 +67,7 @@ fn work(edit team: List<Dentist>, edit visit: Visit) -> List<Event> {
   claim shows_work(visit.mouth, old visit, old team)
   claim team.size == old team.size
   claim every seat, was in old team { has_worked_a_second(team[seat], was, old visit) }
+  claim every seat, was in old team { is_a_second_closer(team[seat], was) }
   claim every tooth: Tooth {
     endings(result, tooth) + treatments(team, tooth) == treatments(old team, tooth)
   }
