@@ -365,6 +365,13 @@ test "whenever `close` comes, the manticore in the chair does just what `dismiss
   }
 }
 
+test "during a day, `next` never calls in a practice patient, even with nobody waiting" {
+  var surgery = opened_surgery()
+  _ = surgery.act("ann", :call_next)
+  _ = surgery.act("ann", :close_day)
+  expect surgery.act("ann", :call_next) fails :chair_taken
+}
+
 fn place(surgery: Surgery, number: Number) -> day.Place? { surgery.day?.booking(number).place }
 
 test "only someone who is outside and not climbing can mind, and only one that's waiting" {

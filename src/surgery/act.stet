@@ -15,7 +15,7 @@ pub fn Surgery.act(edit self, name: Str, action: Action) -> List<Event> {
   match action {
     :open_day => @open_day(name)
     :close_day => @close_day(name)
-    :call_next => if @day?.first_waiting() is some(number) { @call(number) } else { @practice() }
+    :call_next => @call_next()
     :call(number) => @call(number)
     :mind(number) => @mind(seat, number)
     :climb_out if @team[seat].minding is not none => stop_minding(edit @team[seat])

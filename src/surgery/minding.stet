@@ -2,8 +2,7 @@
 part of surgery
 
 fn Surgery.mind(edit self, seat: Size, number: Number) -> List<Event> {
-  today = @day else fail Refusal.no_day
-  if not today.is_running() { fail Refusal.no_day }
+  today = running_day(@day)
   edit dentist = @team[seat]
   if not dentist.is_outside() { fail Refusal.not_outside }
   if dentist.job is not none { fail Refusal.busy }

@@ -1,6 +1,13 @@
 // Opening and closing a day, and calling a manticore to the chair.
 part of surgery
 
+// Refuses a command that needs a day, unless one is running.
+fn running_day(latest: Day?) -> edit Day fails Refusal {
+  edit today = latest else fail Refusal.no_day
+  if not today.is_running() { fail Refusal.no_day }
+  today
+}
+
 fn Surgery.open_day(edit self, name: Str) -> List<Event> {
   if @is_day_running() { fail Refusal.day_running }
   if @visit is not none { fail Refusal.practicing }
@@ -9,8 +16,7 @@ fn Surgery.open_day(edit self, name: Str) -> List<Event> {
 }
 
 fn Surgery.close_day(edit self, name: Str) -> List<Event> {
-  edit today = @day else fail Refusal.no_day
-  if not today.is_running() { fail Refusal.no_day }
+  edit today = running_day(edit @day)
   if today.is_closed() { fail Refusal.already_closed }
   today.close()
   [Event.closed_early(name)] + follow_day(today, edit @visit, edit @team)
@@ -28,9 +34,15 @@ fn follow_day(today: Day, edit chair: Visit?, edit team: List<Dentist>) -> List<
   events
 }
 
+fn Surgery.call_next(edit self) -> List<Event> {
+  if not @is_day_running() { return @practice() }
+
+  // With nobody left waiting, a day only runs on for the one in the chair.
+  @call(@day?.first_waiting() else fail Refusal.chair_taken)
+}
+
 fn Surgery.call(edit self, number: Number) -> List<Event> {
-  edit today = @day else fail Refusal.no_day
-  if not today.is_running() { fail Refusal.no_day }
+  edit today = running_day(edit @day)
   if @visit is not none { fail Refusal.chair_taken }
   @visit = today.call(number, edit @rng)
   _ = release_minders(today, edit @team)  // Its arrival shows them the signs.
@@ -38,7 +50,7 @@ fn Surgery.call(edit self, number: Number) -> List<Event> {
 }
 
 fn Surgery.practice(edit self) -> List<Event> {
-  proved require @day?.first_waiting() is none
+  proved require not @is_day_running()
 
   if @visit is not none { fail Refusal.chair_taken }
   patient = next_patient(edit @rng, @cures)
