@@ -9,9 +9,34 @@ import ./nerve { Nerve }
 import ./patient { next_patient }
 import ./tooth { tooth_name }
 
-fn with_server(scenario: fn(), seed: Int = 1) {
+const default_seed = 1
+
+// The generator that a server with the default seed starts with. A test can make the same
+// manticores from it, and so look up troubles that no player is shown.
+fn server_rng() -> random.Rng { random.new(default_seed) }
+
+fn with_server(scenario: fn(), seed: Int = default_seed) {
   scenarios.run(main, settings: ["--listen", "127.0.0.1:8090", "--seed", "{seed}"], scenario)
 }
+
+// Ann and Bob have joined, and the chair is empty.
+fn with_team(scenario: fn(), seed: Int = default_seed) {
+  with_server(() => {
+    join(["ann", "bob"])
+    scenario()
+  }, seed)
+}
+
+// Ann and Bob are outside the first practice patient.
+fn with_practice(scenario: fn(), seed: Int = default_seed) {
+  with_team(() => {
+    _ = send("ann", "next")
+    scenario()
+  }, seed)
+}
+
+// Ann and Bob are outside a mouth with a cavity in a4 and a pressure point at b7, both on red1a.
+fn with_roxana(scenario: fn()) { with_practice(scenario, seed: 7) }
 
 // Returns what the player has been sent since they last looked.
 fn receive(player: Str) -> Text { write_bytes(player, "", 200ms).bytes().utf8_lossy() }
@@ -21,11 +46,25 @@ fn send(player: Str, line: Str) -> Text {
   write_bytes(player, "{line}\n", 200ms).bytes().utf8_lossy()
 }
 
+// Types a line, and returns just what that brings.
+fn ask(player: Str, line: Str) -> Text {
+  _ = receive(player)
+  send(player, line)
+}
+
 // Returns all that the player is sent until the wanted text arrives.
 fn await_text(player: Str, wanted: Str) -> Text {
   heard = write_bytes_until(player, "", 20m, reply => reply.bytes().contains(wanted)).bytes()
   expect heard.utf8_lossy().contains(wanted)
   heard.utf8_lossy()
+}
+
+// As `await_text`, where the text has to come with this tick from now.
+fn await_in(seconds: Int, player: Str, wanted: Str) -> Text {
+  start = Clock.monotonic()
+  heard = await_text(player, wanted)
+  expect (Clock.monotonic() - start).ms().ceil_div(1000) == seconds
+  heard
 }
 
 fn join(players: [Str]) {
@@ -34,6 +73,19 @@ fn join(players: [Str]) {
   }
 
   for player in players { _ = receive(player) }
+}
+
+fn climb(player: Str, row: Str) {
+  _ = send(player, "climb {row}")
+  _ = await_text(player, "{player} is in row {row}")
+}
+
+// Joins, sends these lines, and stays until the server hangs up.
+fn drop_in(name: Str, lines: Str) {
+  visitor = net.connect("127.0.0.1", 8090)
+  visitor.add("{name}\n{lines}")
+  Net.shutdown(visitor)
+  while visitor.next() is not none {}
 }
 
 test "the exit code is 2 for a bad option, and 1 for an address that's in use" with scenarios {
@@ -47,8 +99,7 @@ test "the exit code is 2 for a bad option, and 1 for an address that's in use" w
 }
 
 test "players hear each other, and a mistake costs only some advice" with scenarios {
-  with_server(() => {
-    join(["ann", "bob"])
+  with_team(() => {
     expect send("ann", "floss") == "That isn't a command. Try `help`.\n"
     expect send("ann", "") == ""
     expect send("ann", "say {"a".repeat(397)}") == "That line is too long.\n"
@@ -59,8 +110,7 @@ test "players hear each other, and a mistake costs only some advice" with scenar
 }
 
 test "a name is free again once its player has quit or dropped" with scenarios {
-  with_server(() => {
-    join(["ann", "bob"])
+  with_team(() => {
     expect send("other", "ann").ends_with("That name is taken. Try another.\n")
     expect send("other", "4nn").starts_with("A name is 1 to 16 letters")
     expect send("ann", "quit") == "Goodbye.\n"
@@ -71,8 +121,7 @@ test "a name is free again once its player has quit or dropped" with scenarios {
 }
 
 test "at the name prompt, only a line of over 400 bytes ends the connection" with scenarios {
-  with_server(() => {
-    join(["ann", "bob"])
+  with_team(() => {
     reply = write_bytes("cat", "{"a".repeat(401)}\n", 200ms)
     expect reply.bytes().ends_with("name?\nThat line is too long. Goodbye.\n") and reply.is_closed()
     expect send("dan", "a".repeat(400))
@@ -115,8 +164,7 @@ test "whatever a client sends in place of a name, it gets just a minute" (stalls
 }
 
 test "nothing that follows `quit` is obeyed" with scenarios {
-  with_server(() => {
-    join(["ann", "bob"])
+  with_team(() => {
     expect send("ann", "quit\nsay boo") == "Goodbye.\n"
     expect receive("bob") == "ann has gone home.\n"
   })
@@ -148,8 +196,7 @@ test "of those who ask for one name at once, one gets it" with scenarios {
 }
 
 test "a flood of lines is slowed down, and none is lost" with scenarios {
-  with_server(() => {
-    join(["ann", "bob"])
+  with_team(() => {
     _ = send("ann", "say hi\n".repeat(100))
     expect receive("bob").lines().size < 30
     wait(20s)
@@ -158,8 +205,7 @@ test "a flood of lines is slowed down, and none is lost" with scenarios {
 }
 
 test "a player is told again if more lines are dropped a minute later" with scenarios {
-  with_server(() => {
-    join(["ann", "bob"])
+  with_team(() => {
     for lines in [1100, 600] {
       heard = send("ann", "say x\n".repeat(lines))
       wait(1m, jumps: 1000)
@@ -171,13 +217,13 @@ test "a player is told again if more lines are dropped a minute later" with scen
 }
 
 type Paste = Int where 0 <= it <= 40
+
 type Lull = Int where 0 <= it <= 7
 
 test "a player is told of each dropped line, unless they were told in the last 5 seconds" (
   pastes: [(Paste, Lull); 12],
 ) with scenarios {
-  with_server(() => {
-    join(["ann", "bob"])
+  with_team(() => {
     _ = send("ann", "say x\n".repeat(1000))
     var replies = List<(MonotonicTime, Text)>()
     for number, (lines, lull) in pastes {
@@ -199,14 +245,6 @@ test "a player is told of each dropped line, unless they were told in the last 5
   })
 }
 
-// Joins, sends these lines, and stays until the server hangs up.
-fn drop_in(name: Str, lines: Str) {
-  visitor = net.connect("127.0.0.1", 8090)
-  visitor.add("{name}\n{lines}")
-  Net.shutdown(visitor)
-  while visitor.next() is not none {}
-}
-
 test "reconnecting doesn't earn a new burst of lines" with scenarios {
   with_server(() => {
     join(["bob"])
@@ -218,7 +256,9 @@ test "reconnecting doesn't earn a new burst of lines" with scenarios {
 }
 
 type Alias = eve | mallory | trudy
+
 type Chatter = Int where 0 <= it <= 25
+
 type Visits = List<(Alias, Chatter)> where it.size <= 20
 
 test "however two clients come and go, the team hears no more than two players' pace" (
@@ -241,8 +281,7 @@ test "however two clients come and go, the team hears no more than two players' 
 }
 
 test "a player who stops reading is dropped, and holds nobody up" with scenarios {
-  with_server(() => {
-    join(["ann", "bob"])
+  with_team(() => {
     speech = "a".repeat(396)
     var heard = ""
     for _ in 0..3000 { heard.add(send("ann", "say {speech}")) }
@@ -263,11 +302,6 @@ test "a shutdown says goodbye" with scenarios {
   })
 }
 
-fn climb(player: Str, row: Str) {
-  _ = send(player, "climb {row}")
-  _ = await_text(player, "{player} is in row {row}")
-}
-
 test "only those outside see a swallow coming, but everyone is warned" with scenarios {
   with_server(() => {
     join(["ann", "bob", "cat"])
@@ -275,8 +309,7 @@ test "only those outside see a swallow coming, but everyone is warned" with scen
     climb("ann", "c")
     climb("cat", "a")
     expect send("bob", "look").contains("Team: ann in row c, bob outside, cat in row a.\nIt points")
-    _ = receive("ann")
-    expect not send("ann", "look").contains("It points")
+    expect not ask("ann", "look").contains("It points")
 
     _ = await_text("bob", "Its throat bobs.")
     expect await_text("ann", "!!")
@@ -316,17 +349,10 @@ test "a server that stalls doesn't take the time out of a warning" with scenario
   })
 }
 
-// Ann ends up in the back row, with Bob outside.
-fn send_ann_to_the_back() {
-  join(["ann", "bob"])
-  _ = send("ann", "next")
-  climb("ann", "c")
-}
-
 test "a colleague's countdown holds, even if the manticore is dismissed" with scenarios {
   lines = each("warn\ndismiss", "dismiss\nwarn")
-  with_server(() => {
-    send_ann_to_the_back()
+  with_practice(() => {
+    climb("ann", "c")
     _ = await_text("bob", "Its throat bobs.")
     _ = send("bob", lines)
     expect receive("ann").contains("The jaws close in 24 seconds.")
@@ -339,8 +365,8 @@ test "a colleague's countdown holds, even if the manticore is dismissed" with sc
 
 test "an unfinished line, however long, doesn't delay the warning" with scenarios {
   size = each(3, 400, 504, 100_000)
-  with_server(() => {
-    send_ann_to_the_back()
+  with_practice(() => {
+    climb("ann", "c")
     _ = write_bytes("ann", "x".repeat(size), 200ms)
     _ = send("bob", "dismiss")
     wait(1s)
@@ -353,8 +379,8 @@ test "an unfinished line, however long, doesn't delay the warning" with scenario
 
 test "no amount of pasted talk holds up `out`" with scenarios {
   pasted = each(60, 3000)
-  with_server(() => {
-    send_ann_to_the_back()
+  with_practice(() => {
+    climb("ann", "c")
     _ = send("bob", "dismiss")
     _ = await_text("ann", "!!")
     wait(5s)
@@ -367,8 +393,8 @@ test "no amount of pasted talk holds up `out`" with scenarios {
 }
 
 test "a player whose lines are waiting hears the warning, and can answer it" with scenarios {
-  with_server(() => {
-    send_ann_to_the_back()
+  with_practice(() => {
+    climb("ann", "c")
     _ = send("ann", "say x\n".repeat(500))
     _ = send("bob", "dismiss")
     wait(1s)
@@ -399,6 +425,7 @@ test "a player who has fallen behind in reading can still climb out" with scenar
 }
 
 type Pages = Int where 0 <= it <= 100
+
 type Flood = Int where 0 <= it <= 1500
 
 test "however much is unread either way, `out` begins at once, and the news isn't lost" (
@@ -457,8 +484,7 @@ test "however a player goes, and whatever they haven't read, they're gone at onc
 }
 
 test "a player who drops while their lines are waiting soon leaves the team" with scenarios {
-  with_server(() => {
-    join(["ann", "bob"])
+  with_team(() => {
     _ = send("ann", "say x\n".repeat(500))
     close("ann")
     wait(1s)
@@ -490,8 +516,8 @@ test "a lone player is shown how to check their numbing" with scenarios {
 }
 
 test "`look` counts the warning down, even for someone who joins partway through" with scenarios {
-  with_server(() => {
-    send_ann_to_the_back()
+  with_practice(() => {
+    climb("ann", "c")
     _ = await_text("ann", "!!")
     wait(5s)
     expect send("ann", "look").ends_with("!! The jaws close in 7 seconds.\n")
@@ -502,9 +528,8 @@ test "`look` counts the warning down, even for someone who joins partway through
 }
 
 test "a tap is felt where the ache is, and the chart shows what was typed" with scenarios {
-  with_server(() => {
-    join(["ann", "bob"])
-    expect send("bob", "next").ends_with("It points with its tail: a stab at a1, a throb at b8.\n")
+  with_roxana(() => {
+    expect receive("bob").ends_with("It points with its tail: a stab at a1, a throb at b8.\n")
     climb("ann", "a")
     _ = receive("bob")
     expect send("ann", "tap a1").starts_with("ann taps a1. Tink. Nothing.")
@@ -526,23 +551,22 @@ test "a tap is felt where the ache is, and the chart shows what was typed" with 
       a1     cavity      no cavity
       You found 1 of 2 troubles, with 1 wrong guess.
       """
-  }, seed: 7)
+  })
 }
 
 test "only those outside are shown a pain stopping and coming back" with scenarios {
-  with_server(() => {
-    send_ann_to_the_back()
+  with_roxana(() => {
+    climb("ann", "c")
     expect send("ann", "numb red1").lines().size == 1
     expect receive("bob").ends_with("With red1 numb, it shrugs: nothing hurts.\n")
     expect send("ann", "wake red1").lines().size == 1
     expect receive("bob").ends_with("It points with its tail: a stab at a1, a throb at b8.\n")
-  }, seed: 7)
+  })
 }
 
 // Checks what Bob sees against the nerves that Ann has numbed, going only by their names.
 fn check_numbness(mouth: Mouth, numbed: [Nerve]) {
-  _ = receive("bob")
-  view = send("bob", "look")
+  view = ask("bob", "look")
   var expected = List<Text>()
   for tooth, root in mouth.roots {
     is_numb = numbed.any(nerve => root.twig.name.starts_with(nerve.name))
@@ -555,11 +579,11 @@ fn check_numbness(mouth: Mouth, numbed: [Nerve]) {
   expect pains().sorted() == expected.sorted()
 }
 
-// Ann numbs each of these nerves in turn, or wakes it if it's numb.
+// Ann numbs each of these nerves in turn, or wakes it if it's numb. It needs the default seed.
 fn toggle_nerves(nerves: [Nerve]) {
-  var rng = random.new(1), numbed = List<Nerve>()
+  var rng = server_rng(), numbed = List<Nerve>()
   mouth = next_patient(edit rng, 0).mouth
-  send_ann_to_the_back()
+  climb("ann", "c")
   for nerve in nerves {
     if numbed.find(nerve) is some(at) {
       _ = numbed.remove(at)
@@ -574,7 +598,7 @@ fn toggle_nerves(nerves: [Nerve]) {
 }
 
 test "numbing every nerve from the twigs up silences one branch at a time" with scenarios {
-  with_server(() => toggle_nerves(Nerve.all.sorted_by(nerve => nerve.twigs().size)))
+  with_practice(() => toggle_nerves(Nerve.all.sorted_by(nerve => nerve.twigs().size)))
 }
 
 // This many can be typed before the first swallow wakes them all.
@@ -583,30 +607,7 @@ type SomeNerves = List<Nerve> where it.size <= 20
 test "however nerves are numbed and woken, players see just the live teeth's pains" (
   nerves: SomeNerves,
 ) with scenarios {
-  with_server(() => toggle_nerves(nerves))
-}
-
-// Types a line, and returns just what that brings.
-fn ask(player: Str, line: Str) -> Text {
-  _ = receive(player)
-  send(player, line)
-}
-
-// Ann and Bob are outside a mouth with a cavity in a4 and a pressure point at b7, both on red1a.
-fn with_roxana(scenario: fn()) {
-  with_server(() => {
-    join(["ann", "bob"])
-    _ = send("ann", "next")
-    scenario()
-  }, seed: 7)
-}
-
-// As `await_text`, where the text has to come with this tick from now.
-fn await_in(seconds: Int, player: Str, wanted: Str) -> Text {
-  start = Clock.monotonic()
-  heard = await_text(player, wanted)
-  expect (Clock.monotonic() - start).ms().ceil_div(1000) == seconds
-  heard
+  with_practice(() => toggle_nerves(nerves))
 }
 
 test "`out` lets a player finish their filling, and then they climb out" with scenarios {
@@ -842,9 +843,7 @@ test "a tooth that the jaws won't wait for gets no second message" with scenario
 }
 
 test "a filling is said to raise a tooth only if it did" with scenarios {
-  with_server(() => {
-    join(["ann", "bob"])
-    _ = send("ann", "next")
+  with_practice(() => {
     climb("ann", "a")
     _ = send("ann", "numb red1b\nfill a2")
     for player in ["ann", "bob"] {
@@ -867,8 +866,7 @@ fn entry(number: Int) -> Text {
 }
 
 test "a day has to be opened, once, and then everyone has its ledger" with scenarios {
-  with_server(() => {
-    join(["ann", "bob"])
+  with_team(() => {
     expect send("ann", "look").contains("The chair is empty. Type `open`")
     expect send("ann", "help").contains("Type `open` to start a working day")
     expect send("ann", "day").starts_with("No day has been opened")
@@ -917,9 +915,9 @@ test "of those who open, call and close at once, one does each" with scenarios {
   })
 }
 
-// The mouth that this number has on the first day, if nothing came before it.
+// The mouth that this number has on the first day, with the default seed and no practice before it.
 fn booked_mouth(number: day.Number) -> Mouth {
-  var rng = random.new(1)
+  var rng = server_rng()
   Day(none, edit rng).booking(number).patient.mouth
 }
 
@@ -949,8 +947,7 @@ fn cure(number: day.Number, wrong_guesses: Size = 0) -> Text {
 
 test "a cure earns its fee, less 5 for each wrong guess, and never less than nothing"
     with scenarios {
-  with_server(() => {
-    join(["ann", "bob"])
+  with_team(() => {
     _ = send("ann", "open")
     expect cure(2, wrong_guesses: 1).ends_with("""
       with 1 wrong guess.
@@ -976,8 +973,7 @@ fn wait_for_second(second: Int) {
 }
 
 test "four cures earn a bonus, and later ledgers remember the best day" with scenarios {
-  with_server(() => {
-    join(["ann", "bob"])
+  with_team(() => {
     _ = send("ann", "open")
     for number in [4, 3, 2] { _ = cure(number) }
     wait_for_second(613 - 50)  // The last visit takes 50 seconds.
@@ -995,8 +991,7 @@ test "four cures earn a bonus, and later ledgers remember the best day" with sce
 
 test "one that leaves in pain pays for what was found, and comes back with the same mouth"
     with scenarios {
-  with_server(() => {
-    join(["ann", "bob"])
+  with_team(() => {
     var mouth = booked_mouth(4)
     _ = send("ann", "open\nnext 4")
     stabs = pains().filter(pain => pain.contains("stab"))
@@ -1043,8 +1038,7 @@ test "what's owed for finds stops at the fee, before wrong guesses come off" wit
     (0, "0 for 0 wrong guesses", 10),
     (2, "10 for 2 wrong guesses", 0),
   )
-  with_server(() => {
-    join(["ann", "bob"])
+  with_team(() => {
     _ = send("ann", "open\nnext 1")
     climb("ann", "b")
     _ = send("ann", "numb red\nnumb blue\nfile b7")
@@ -1083,8 +1077,7 @@ test "practice keeps a day from opening, pays nothing, and doesn't come back" wi
 }
 
 test "a minder keeps one manticore patient, and sees no pains until they stop" with scenarios {
-  with_server(() => {
-    join(["ann", "bob"])
+  with_team(() => {
     _ = send("ann", "open")
     _ = send("bob", "mind 4")
     wait_for_second(80)
@@ -1106,8 +1099,7 @@ test "a minder keeps one manticore patient, and sees no pains until they stop" w
 }
 
 test "a minder is told just what someone inside is told" with scenarios {
-  with_server(() => {
-    join(["ann", "bob"])
+  with_team(() => {
     _ = send("bob", "open\nnext\nmind 2")
     tooth = tooth_name(booked_mouth(1).troubles()[0].tooth)
     climb("ann", tooth[..1])
@@ -1131,8 +1123,7 @@ test "a minder who is left free outside is shown the signs, once" with scenarios
 }
 
 test "minders whose manticore is called see its signs once, as it arrives" with scenarios {
-  with_server(() => {
-    join(["ann", "bob"])
+  with_team(() => {
     _ = send("ann", "open\nmind 2")
     _ = send("bob", "mind 2")
     expect entry(2).ends_with("minded by ann, bob")
@@ -1145,8 +1136,7 @@ test "minders whose manticore is called see its signs once, as it arrives" with 
 }
 
 test "one that's dismissed while its jaws are shut leaves with that swallow" with scenarios {
-  with_server(() => {
-    join(["ann", "bob"])
+  with_team(() => {
     _ = send("ann", "open\nnext")
     _ = await_text("bob", "SNAP")
     _ = send("bob", "dismiss")
@@ -1159,8 +1149,7 @@ test "one that's dismissed while its jaws are shut leaves with that swallow" wit
 }
 
 test "with nobody there, closing time still ends the visit, and it comes back" with scenarios {
-  with_server(() => {
-    join(["ann", "bob"])
+  with_team(() => {
     _ = send("ann", "open")
     _ = send("bob", "mind 1")
     wait_for_second(885)
@@ -1179,8 +1168,7 @@ test "with nobody there, closing time still ends the visit, and it comes back" w
 }
 
 test "one that's minded all day goes home at closing time, and none comes back" with scenarios {
-  with_server(() => {
-    join(["ann", "bob"])
+  with_team(() => {
     _ = send("bob", "open\nmind 4")
     expect await_text("ann", "walks out").count("walks out") == 3 and seconds_into_day() == 800
     heard = await_text("bob", "The day is over.")
@@ -1192,8 +1180,7 @@ test "one that's minded all day goes home at closing time, and none comes back" 
 
 test "closing time gives the whole warning, and then the chart, the bill and the ledger"
     with scenarios {
-  with_server(() => {
-    join(["ann", "bob"])
+  with_team(() => {
     _ = send("bob", "open\nmind 4")
     wait_for_second(880)
     _ = send("ann", "next")
@@ -1216,8 +1203,7 @@ test "closing time gives the whole warning, and then the chart, the bill and the
 
 test "at closing time, everyone is told once of each treatment that's lost" with scenarios {
   is_by_the_clock = each(false, true)
-  with_server(() => {
-    join(["ann", "bob"])
+  with_team(() => {
     _ = send("bob", "open")
     if is_by_the_clock {
       _ = send("bob", "mind 1")
@@ -1275,15 +1261,13 @@ fn work_in(row: Str) {
 
 // Returns the pains that Bob can see now, such as "a stab at b2".
 fn pains() -> List<Text> {
-  _ = receive("bob")
-  view = send("bob", "look")
+  view = ask("bob", "look")
   list = view.cut_text("its tail: ").1 else return []
   list.cut('.').0.split_text(", ").map(pain => "{pain}")
 }
 
 fn teeth_on(nerve: Str) -> List<Text> {
-  _ = receive("ann")
-  outline = send("ann", "nerves")
+  outline = ask("ann", "nerves")
   line = outline.lines().first_where(line => line.words().first() == nerve) else panic("no nerve")
   line.words().filter(word => word.size == 2).map(word => "{word}")
 }
@@ -1336,8 +1320,7 @@ fn relieve(pain: Str) -> Bool {
 
 test "a team that traces each pain cures ever harder manticores" with scenarios {
   set_time_limit(120s)
-  with_server(() => {
-    join(["ann", "bob"])
+  with_team(() => {
     expect send("ann", "chart") == "No manticore has left a chart yet.\n"
     for cures in 1..=4 {
       _ = send("bob", "next")
