@@ -1,6 +1,7 @@
 import ./dentist { Dentist, row_at }
 import ./event { Action }
 import ./mouth { Ailment, Mouth, Trouble }
+import ./samples { Teammate }
 import ./tooth { Row, teeth_per_row, tooth_name }
 
 fn join(name: Str) {
@@ -44,13 +45,14 @@ test "an outbox holds the ledgers from a whole team's burst of `open` and `close
   expect not output.is_last and output.text.count("The day is over.") == 1000
 }
 
-type Player = ann | bob | cat
 type Column = Int where 0 <= it < teeth_per_row
-type Pause = Int where 0 <= it <= 8
 
 type Move = treat(Column, Ailment) | climb(Row) | out | dismiss | close | reconnect | await_warning
 
-data Turn { player: Player, move: Move, pause: Pause }
+// The seconds that pass after a move. The most is just enough to finish a filling.
+type Gap = Int where 0 <= it <= 8
+
+data Step { player: Teammate, move: Move, gap: Gap }
 
 fn latest_mouth(surgery: Surgery) -> Mouth {
   (surgery.visit else surgery.last_visit)?.mouth else panic("no manticore has come")
@@ -113,21 +115,21 @@ fn play(edit hub: Hub, name: Str, move: Move) {
 
 test "however a treatment ends, everyone is told truly, once, as it ends" (
   seed: u64,
-  turns: [Turn; 40],
+  steps: [Step; 40],
 ) {
   var hub = Hub { surgery: Surgery(seed) }
-  for player in Player.all {
+  for player in Teammate.all {
     check_endings(edit hub, (state, tx) => state.join(edit tx, player.name))
   }
 
-  for turn in turns {
+  for step in steps {
     if hub.surgery.visit is none {
       act(edit hub, "ann", :open_day)
       act(edit hub, "ann", :call_next)
     }
 
-    play(edit hub, turn.player.name, turn.move)
-    for _ in 0..turn.pause { tick(edit hub) }
+    play(edit hub, step.player.name, step.move)
+    for _ in 0..step.gap { tick(edit hub) }
   }
 }
 

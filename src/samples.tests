@@ -1,8 +1,11 @@
-// A mouth that several modules' tests share.
+// What several modules' tests share.
 import ./bite { Bite }
 import ./mouth { Ailment, Complaint, Mouth, Root, Trouble }
 import ./nerve { Nerve }
 import ./tooth { Tooth, teeth_per_row, tooth_count, tooth_named }
+
+// Who acts in a random game.
+pub type Teammate = ann | bob | cat
 
 pub fn at(name: Str) -> Tooth { tooth_named(name) else panic("no such tooth") }
 
