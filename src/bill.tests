@@ -1,6 +1,5 @@
 import random
-import ./patient { Patient }
-import ./samples { sample_mouth, trouble }
+import ./samples { sample_visit, trouble }
 
 fn total(fee: Size, is_cured: Bool, found: Size, wrong_guesses: Size) -> Int {
   Bill { fee, is_cured, found, wrong_guesses }.total()
@@ -18,7 +17,7 @@ test total {
 
 test "a trouble that the team caused is neither paid for nor a wrong guess" {
   var rng = random.new(0)
-  var visit = Visit(Patient { name: "Max", mouth: sample_mouth() }, edit rng)
+  var visit = sample_visit(edit rng)
   visit.chart.guess(trouble("c4", :pressure))
   expect Bill(visit, 20) == Bill { fee: 20, is_cured: false, found: 0, wrong_guesses: 1 }
   for _ in 0..2 { _ = visit.finish_treatment("ann", trouble("a7", :pressure)) }

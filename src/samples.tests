@@ -1,8 +1,11 @@
 // What several modules' tests share.
+import random { Rng }
 import ./bite { Bite }
 import ./mouth { Ailment, Complaint, Mouth, Root, Trouble }
 import ./nerve { Nerve }
+import ./patient { Patient }
 import ./tooth { Tooth, teeth_per_row, tooth_count, tooth_named }
+import ./visit { Visit }
 
 // Who acts in a random game.
 pub type Teammate = ann | bob | cat
@@ -32,4 +35,9 @@ pub fn sample_mouth() -> Mouth {
   sample.bite.heights[at("a7")] = :high
   sample.bite.heights[at("c4")] = :proud
   sample
+}
+
+// Max has just sat down, with the sample mouth.
+pub fn sample_visit(edit rng: Rng) -> Visit {
+  Visit(Patient { name: "Max", mouth: sample_mouth() }, edit rng)
 }

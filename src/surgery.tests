@@ -1,6 +1,6 @@
 // Examples of the game's rules. Random games are checked against two plain models, in
 // surgery/spectator.tests and surgery/clerk.tests.
-import ./samples { at, felt, sample_mouth, trouble }
+import ./samples { at, felt, sample_mouth, sample_visit, trouble }
 import ./tooth { Row, Tooth, row_of, tooth_count }
 import ./mouth
 import ./nerve
@@ -10,14 +10,39 @@ import ./chart
 // Ann and Bob are outside the sample mouth, which gulps at 40 seconds, warns at 52 and shuts at 64.
 fn sample_surgery() -> Surgery {
   var surgery = Surgery(0)
-  var visit = Visit(patient.Patient { name: "Max", mouth: sample_mouth() }, edit surgery.rng)
+  var visit = sample_visit(edit surgery.rng)
   visit.jaws = Jaws(40)
   Surgery { ..surgery, visit, team: [Dentist { name: "ann" }, Dentist { name: "bob" }] }
 }
 
+// Ann and Bob are outside, in a game with seed 7, and Ann has just given its first command.
+fn begun_with(action: Action) -> Surgery {
+  var surgery = Surgery(7)
+  for name in ["ann", "bob"] { _ = surgery.join(name) }
+  _ = surgery.act("ann", action)
+  surgery
+}
+
+pub fn in_chair(surgery: Surgery) -> Visit { surgery.visit else panic("the chair is empty") }
+
+fn patience(surgery: Surgery) -> Int { in_chair(surgery).temper.patience }
+
+fn place(surgery: Surgery, number: Number) -> day.Place? { surgery.day?.booking(number).place }
+
 fn wait(edit surgery: Surgery, seconds: Int) -> List<Event> {
   var events = List<Event>()
   for _ in 0..seconds { events += surgery.tick() }
+  events
+}
+
+fn send_in(edit surgery: Surgery, name: Str, row: Row) {
+  _ = surgery.act(name, :climb(row))
+  while surgery.dentist(name).job is not none { _ = surgery.tick() }
+}
+
+fn treat(edit surgery: Surgery, name: Str, suspect: mouth.Trouble) -> List<Event> {
+  var events = surgery.act(name, :treat(suspect))
+  while surgery.dentist(name).job is not none { events += surgery.tick() }
   events
 }
 
@@ -53,19 +78,6 @@ test "a dismissed manticore warns before it frees the chair" {
   expect surgery.act("ann", :climb(:a)) fails :no_patient
   expect surgery.act("bob", :call_next) is [:arrived(_), ..]
 }
-
-fn send_in(edit surgery: Surgery, name: Str, row: Row) {
-  _ = surgery.act(name, :climb(row))
-  while surgery.dentist(name).job is not none { _ = surgery.tick() }
-}
-
-fn treat(edit surgery: Surgery, name: Str, suspect: mouth.Trouble) -> List<Event> {
-  var events = surgery.act(name, :treat(suspect))
-  while surgery.dentist(name).job is not none { events += surgery.tick() }
-  events
-}
-
-pub fn in_chair(surgery: Surgery) -> Visit { surgery.visit else panic("the chair is empty") }
 
 test "tools need free hands in the right row" {
   var surgery = sample_surgery()
@@ -154,15 +166,8 @@ fn file_together(edit surgery: Surgery, anns: Tooth, bobs: Tooth) {
   _ = treat(edit surgery, "bob", Trouble { tooth: bobs, ailment: :pressure })
 }
 
-fn first_visit(seed: u64) -> Surgery {
-  var surgery = Surgery(seed)
-  for name in ["ann", "bob"] { _ = surgery.join(name) }
-  _ = surgery.act("ann", :call_next)
-  surgery
-}
-
 test "filings that end in the same second leave no trouble from between them on the chart" {
-  var surgery = first_visit(7)
+  var surgery = begun_with(:call_next)
   file_together(edit surgery, at("b7"), at("b1"))
   expect in_chair(surgery).chart
     .findings()
@@ -173,7 +178,7 @@ test "whichever two teeth are filed together, the chart has what was wrong befor
   for anns in 0..tooth_count {
     for bobs in 0..tooth_count {
       if anns == bobs { continue }
-      var surgery = first_visit(7)
+      var surgery = begun_with(:call_next)
       at_first = in_chair(surgery).mouth.troubles()
       file_together(edit surgery, anns, bobs)
       visit = in_chair(surgery)
@@ -181,8 +186,6 @@ test "whichever two teeth are filed together, the chart has what was wrong befor
     }
   }
 }
-
-fn patience(surgery: Surgery) -> Int { in_chair(surgery).temper.patience }
 
 test "only the comfort that it wants, given from outside, restores patience" {
   comfort = each(temper.Comfort.all)
@@ -339,16 +342,8 @@ test "someone who is finishing escapes, whenever the manticore gets up and for w
   }
 }
 
-// Ann and Bob are outside, at the start of day 1.
-fn opened_surgery() -> Surgery {
-  var surgery = Surgery(7)
-  for name in ["ann", "bob"] { _ = surgery.join(name) }
-  _ = surgery.act("ann", :open_day)
-  surgery
-}
-
 test "whenever `close` comes, the manticore in the chair does just what `dismiss` would have it do" {
-  var closed = opened_surgery()
+  var closed = begun_with(:open_day)
   _ = closed.act("ann", :call_next)
   _ = closed.act("ann", :climb(:c))
   _ = wait(edit closed, each(0..100))
@@ -368,16 +363,14 @@ test "whenever `close` comes, the manticore in the chair does just what `dismiss
 }
 
 test "during a day, `next` never calls in a practice patient, even with nobody waiting" {
-  var surgery = opened_surgery()
+  var surgery = begun_with(:open_day)
   _ = surgery.act("ann", :call_next)
   _ = surgery.act("ann", :close_day)
   expect surgery.act("ann", :call_next) fails :chair_taken
 }
 
-fn place(surgery: Surgery, number: Number) -> day.Place? { surgery.day?.booking(number).place }
-
 test "only someone who is outside and not climbing can mind, and only one that's waiting" {
-  var surgery = opened_surgery()
+  var surgery = begun_with(:open_day)
   _ = surgery.act("ann", :call_next)
   expect surgery.act("ann", :mind(1)) fails :not_waiting
   _ = surgery.act("ann", :climb(:a))
@@ -387,7 +380,7 @@ test "only someone who is outside and not climbing can mind, and only one that's
 }
 
 test "minding outlasts refusals, swallows and other manticores' visits" {
-  var surgery = opened_surgery()
+  var surgery = begun_with(:open_day)
   _ = surgery.act("bob", :mind(4))
   expect surgery.act("bob", :climb(:a)) fails :none_called
   _ = surgery.act("bob", :call_next)
@@ -403,7 +396,7 @@ type Parting = out | climb | mind | leave
 
 test "a manticore loses patience again once its last minder has stopped" {
   parting = each(Parting.all)
-  var surgery = opened_surgery()
+  var surgery = begun_with(:open_day)
   _ = surgery.act("ann", :call_next)
   for name in ["ann", "bob"] { _ = surgery.act(name, :mind(4)) }
   for (name, left) in [("ann", 100), ("bob", 99)] {

@@ -1,10 +1,9 @@
 import random
-import ./patient { Patient }
-import ./samples { sample_mouth, trouble }
+import ./samples { sample_mouth, sample_visit, trouble }
 
 test "a chart shows what was found, missed, caused and imagined" {
   var rng = random.new(0)
-  var visit = Visit(Patient { name: "Max", mouth: sample_mouth() }, edit rng)
+  var visit = sample_visit(edit rng)
   visit.chart.guess(trouble("b2", :cavity))
   visit.chart.guess(trouble("c4", :pressure))
   for _ in 0..2 { _ = visit.finish_treatment("ann", trouble("a7", :pressure)) }
