@@ -2,6 +2,7 @@
 import ./day { Number }
 import ./mouth { Trouble }
 import ./tooth { Row, Tooth }
+import ./treatment { Treatment }
 
 const seconds_per_row = 2
 pub const max_depth = 3 * seconds_per_row
@@ -9,15 +10,7 @@ pub const max_depth = 3 * seconds_per_row
 // How far inside a player is, in seconds of climbing. 0 is outside.
 pub type Depth = Int where 0 <= it <= max_depth
 
-// How much of a treatment is left. A filling is the longest.
-pub type WorkSeconds = Int where 1 <= it <= 8
-
-// What a player does once their treatment is over.
-pub type Afterward = stay | climb_out
-
-pub type Job =
-  | climbing(to: Depth)
-  | treating(suspect: Trouble, seconds_left: WorkSeconds, afterward: Afterward)
+pub type Job = climbing(to: Depth) | treating(Treatment)
 
 // `minding` is the waiting manticore that they're keeping company. Only someone outside can.
 pub data Dentist { name: Text, depth: Depth = 0, job: Job? = none, minding: Number? = none }
@@ -35,30 +28,35 @@ pub fn Dentist.is_watching(self) -> Bool { @is_outside() and @minding is none }
 pub spec fn Dentist.is_ready(self) -> Bool { @depth > 0 and @job is none }
 
 pub fn Dentist.is_treating(self, tooth: Tooth) -> Bool {
-  @job is :treating(suspect, _, _) and suspect.tooth == tooth
+  @job is :treating(treatment) and treatment.suspect.tooth == tooth
 }
 
 // Whether they've typed `out`, and are finishing a treatment first.
-pub fn Dentist.is_finishing(self) -> Bool { @job is :treating(_, _, :climb_out) }
+pub fn Dentist.is_finishing(self) -> Bool {
+  @job is :treating(treatment) and treatment.afterward == :climb_out
+}
 
-pub spec fn Dentist.treatment(self) -> Trouble? {
-  if @job is :treating(suspect, _, _) { suspect } else { none }
+// What they're treating, if anything.
+pub spec fn Dentist.suspect(self) -> Trouble? {
+  if @job is :treating(treatment) { treatment.suspect } else { none }
 }
 
 pub spec fn Dentist.work_left(self) -> Int {
-  if @job is :treating(_, seconds_left, _) { seconds_left } else { 0 }
+  if @job is :treating(treatment) { treatment.seconds_left } else { 0 }
 }
 
 // Whether this treatment of theirs is in its last second.
 pub spec fn Dentist.is_about_to_end(self, suspect: Trouble) -> Bool {
-  @job is :treating(theirs, seconds_left, _) and theirs == suspect and seconds_left <= 1
+  @job is :treating(treatment) and treatment.suspect == suspect and treatment.seconds_left <= 1
 }
 
 // Whether they'll be outside in this many seconds, and stay there, with no further command.
 pub spec fn Dentist.is_out_within(self, seconds: Int) -> Bool {
   (@depth == 0 and @job is none)
     or (@depth <= seconds and @job == :climbing(0))
-    or (@work_left() + @depth <= seconds and @job is :treating(_, _, :climb_out))
+    or (@job is :treating(treatment)
+      and treatment.afterward == :climb_out
+      and treatment.seconds_left + @depth <= seconds)
 }
 
 // Lets a second pass, and returns the job if that finished it.
@@ -72,9 +70,9 @@ pub fn Dentist.tick(edit self) -> Job? {
       @depth += (to - @depth).sign()
       if @depth != to { return none }
     }
-    :treating(suspect, seconds_left, afterward) => {
-      if seconds_left > 1 {
-        @job = :treating(suspect, seconds_left - 1, afterward)
+    :treating(treatment) => {
+      if treatment.seconds_left > 1 {
+        @job = :treating(Treatment { ..treatment, seconds_left: treatment.seconds_left - 1 })
         return none
       }
     }

@@ -60,7 +60,8 @@ fn latest_mouth(surgery: Surgery) -> Mouth {
 
 // How this dentist's treatment has ended, if it has, going by what became of the tooth.
 fn true_ending(was: Dentist, before: Surgery, after: Surgery) -> Text? {
-  :treating(Trouble { tooth, .. }, _, _) = was.job else return none
+  :treating(treatment) = was.job else return none
+  tooth = treatment.suspect.tooth
   if after.team.any(now => now.name == was.name and now.is_treating(tooth)) { return none }
   (earlier, later) = (latest_mouth(before), latest_mouth(after))
   is_filled = later.enamel[tooth] != earlier.enamel[tooth]

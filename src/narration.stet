@@ -6,6 +6,7 @@ import ./jaws { warning_seconds }
 import ./mouth { Trouble }
 import ./surgery { Surgery }
 import ./tooth { tooth_name }
+import ./treatment { Treatment }
 import ./views
 import ./visit { Visit }
 
@@ -71,9 +72,9 @@ fn describe(event: Event) -> Text {
 fn describe_start(who: Str, job: Job) -> Text {
   match job {
     :climbing(to) => "{who} starts to climb {views.heading(to)}."
-    :treating(suspect, seconds, _) => {
+    :treating(Treatment { suspect, seconds_left, .. }) => {
       verb = if suspect.ailment == :cavity { "fill" } else { "file" }
-      "{who} starts to {verb} {tooth_name(suspect.tooth)}. It will take {seconds} seconds."
+      "{who} starts to {verb} {tooth_name(suspect.tooth)}. It will take {seconds_left} seconds."
     }
   }
 }

@@ -4,10 +4,11 @@ import ./chart { Chart }
 import ./dentist { Dentist, Job, depth_of }
 import ./event { Care, Event, Refusal }
 import ./jaws { Calm, Jaws }
-import ./mouth { Ailment, Mouth, Trouble }
+import ./mouth { Mouth, Trouble }
 import ./patient { Patient }
 import ./temper { Temper }
 import ./tooth { Tooth, row_of }
+import ./treatment { Treatment }
 
 pub data Visit {
   name: Text,
@@ -98,11 +99,6 @@ pub fn Visit.attend(edit self, dentist: Dentist, care: Care) -> List<Event> {
   }
 }
 
-table seconds_to_treat(ailment: Ailment) -> Int {
-  :cavity   => 8
-  :pressure => 4
-}
-
 // The tooth doesn't change until the job is finished, so it can be dropped at any time.
 pub fn Visit.begin_treatment(self, edit dentist: Dentist, suspect: Trouble) -> List<Event> {
   if @is_leaving { fail Refusal.leaving }
@@ -111,7 +107,7 @@ pub fn Visit.begin_treatment(self, edit dentist: Dentist, suspect: Trouble) -> L
     fail if suspect.ailment == :cavity { Refusal.already_filled } else { Refusal.only_a_stump }
   }
 
-  job = Job.treating(suspect, seconds_to_treat(suspect.ailment), :stay)
+  job = Job.treating(Treatment(suspect))
   dentist.job = job
   [:began(dentist.name, job)]
 }

@@ -5,7 +5,7 @@ part of surgery
 fn destination(dentist: Dentist, row: Row, jaws: Jaws) -> Depth {
   match jaws.phase {
     :relaxed | :gulping => depth_of(row)
-    :closing if dentist.job is :treating(_, _, _) => 0
+    :closing if dentist.job is :treating(_) => 0
     :closing => fail Refusal.jaws_closing
     :shut => fail Refusal.jaws_shut
   }
@@ -19,16 +19,17 @@ fn climb(edit dentist: Dentist, to: Depth) -> List<Event> {
 
 // Someone who is treating a tooth finishes it first, if the manticore will let them.
 fn climb_out(edit dentist: Dentist, chair: Visit?) -> List<Event> {
-  :treating(suspect, seconds_left, _) = dentist.job else return climb(edit dentist, 0)
+  :treating(treatment) = dentist.job else return climb(edit dentist, 0)
   visit = chair else panic("a treatment needs a manticore in the chair")
   if visit.is_leaving { return climb(edit dentist, 0) }
   if dentist.is_finishing() { fail Refusal.on_the_way }
-  if not visit.jaws.leave_time_to_finish(seconds_left, dentist.depth) {
-    return [Event.no_time_to_finish(dentist.name, suspect.tooth)] + start_climb(edit dentist, 0)
+  if not visit.jaws.leave_time_to_finish(treatment.seconds_left, dentist.depth) {
+    return [Event.no_time_to_finish(dentist.name, treatment.suspect.tooth)]
+      + start_climb(edit dentist, 0)
   }
 
-  dentist.job = :treating(suspect, seconds_left, :climb_out)
-  [:will_finish(dentist.name, suspect.tooth)]
+  dentist.job = :treating(Treatment { ..treatment, afterward: :climb_out })
+  [:will_finish(dentist.name, treatment.suspect.tooth)]
 }
 
 fn start_climb(edit dentist: Dentist, to: Depth) -> List<Event> {
@@ -38,8 +39,8 @@ fn start_climb(edit dentist: Dentist, to: Depth) -> List<Event> {
 
 // What to tell the team if this player's job is cut short.
 fn abandonment(dentist: Dentist) -> List<Event> {
-  :treating(suspect, _, _) = dentist.job else return []
-  [:abandoned(dentist.name, suspect.tooth)]
+  :treating(treatment) = dentist.job else return []
+  [:abandoned(dentist.name, treatment.suspect.tooth)]
 }
 
 fn abandonments(team: [Dentist]) -> List<Event> {

@@ -98,14 +98,14 @@ fn work(edit team: List<Dentist>, edit visit: Visit) -> List<Event> {
 fn work_a_second(edit dentist: Dentist, edit visit: Visit) -> List<Event> {
   var events = List<Event>()
   was_finishing = dentist.is_finishing()
-  if visit.is_leaving and dentist.job is :treating(_, _, _) {
+  if visit.is_leaving and dentist.job is :treating(_) {
     events += abandonment(dentist)
     _ = dentist.end_job()
   } else {
     match dentist.tick() {
       none => return []
       :climbing(to) => events.push(:climbed(dentist.name, to))
-      :treating(suspect, _, _) => events += visit.finish_treatment(dentist.name, suspect)
+      :treating(done) => events += visit.finish_treatment(dentist.name, done.suspect)
     }
   }
 

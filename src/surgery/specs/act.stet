@@ -47,8 +47,8 @@ spec fn obeys_climb(
   (if is_accepted {
     now.job == :climbing(if is_warning { 0 } else { depth_of(row) })
   })
-    and if was.treatment() is not none {
-      is_accepted and now.treatment() is none
+    and if was.suspect() is not none {
+      is_accepted and now.suspect() is none
     } else if is_warning {
       not is_accepted
     }
@@ -76,9 +76,9 @@ spec fn finishes_if_it_can(before: Surgery, was: Dentist, now: Dentist, is_accep
   (if was.is_finishing() { is_accepted != (before.visit?.is_leaving == false) })
     and if before.visit?.is_leaving == true {
       was.is_outside() or (is_accepted and now.job == :climbing(0))
-    } else if before.visit is not none and was.job is :treating(suspect, left, _) {
-      if left + was.depth <= before.time_to_escape() {
-        now == Dentist { ..was, job: :treating(suspect, left, :climb_out) }
+    } else if before.visit is not none and was.job is :treating(treatment) {
+      if treatment.seconds_left + was.depth <= before.time_to_escape() {
+        now == Dentist { ..was, job: :treating(Treatment { ..treatment, afterward: :climb_out }) }
       }
     }
 }
@@ -92,16 +92,18 @@ spec fn starts_work_as_asked(
   is_accepted: Bool,
 ) -> Bool {
   if is_accepted and action is :treat(suspect) {
-    return after.team[seat].job is :treating(begun, _, :stay) and begun == suspect
+    return after.team[seat].job is :treating(begun)
+      and begun.suspect == suspect
+      and begun.afterward == :stay
   }
 
   every other, was in before.team {
     now = after.team[other]
-    now.treatment() is none
+    now.suspect() is none
       or now == was
       or (action == :climb_out
-        and was.job is :treating(theirs, left, _)
-        and now == Dentist { ..was, job: :treating(theirs, left, :climb_out) })
+        and was.job is :treating(theirs)
+        and now == Dentist { ..was, job: :treating(Treatment { ..theirs, afterward: :climb_out }) })
   }
 }
 

@@ -22,7 +22,7 @@ spec fn Surgery.latest_visit(self) -> Visit? { @visit else @last_visit }
 
 spec fn can_all_finish(team: [Dentist], mouth: Mouth) -> Bool {
   every seat, dentist in team {
-    if dentist.treatment() is some(suspect) {
+    if dentist.suspect() is some(suspect) {
       mouth.can_treat(suspect) and every other in 0..team.size {
         other == seat or not team[other].is_treating(suspect.tooth)
       }

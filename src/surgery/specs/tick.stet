@@ -49,7 +49,7 @@ spec fn Surgery.is_too_late(self, name: Str) -> Bool {
 // can't take effect again.
 spec fn counts_treatments_down(before: Surgery, after: Surgery) -> Bool {
   every seat, dentist in after.team {
-    dentist.treatment() is none or dentist.treatment() == before.team[seat].treatment()
+    dentist.suspect() is none or dentist.suspect() == before.team[seat].suspect()
   }
     and if before.visit is some(visit) and after.visit is some(now) and now.jaws.phase != :shut {
       every seat, was in before.team { has_worked_a_second(after.team[seat], was, visit) }
@@ -58,11 +58,11 @@ spec fn counts_treatments_down(before: Surgery, after: Surgery) -> Bool {
 
 // Whether a treatment has gone on for a second, or else given way to what its dentist asked for.
 spec fn has_worked_a_second(now: Dentist, was: Dentist, visit: Visit) -> Bool {
-  :treating(suspect, left, afterward) = was.job else return now.treatment() is none
+  :treating(treatment) = was.job else return now.suspect() is none
   now.depth == was.depth
-    and if left > 1 and not visit.is_leaving {
-      now.job == :treating(suspect, left - 1, afterward)
-    } else if afterward == :climb_out {
+    and if treatment.seconds_left > 1 and not visit.is_leaving {
+      now.job == :treating(Treatment { ..treatment, seconds_left: treatment.seconds_left - 1 })
+    } else if treatment.afterward == :climb_out {
       now.job == :climbing(0)
     } else {
       now.job is none
