@@ -7,7 +7,7 @@ import ./visit { Visit }
 spec fn ended_tooth(event: Event) -> Tooth? {
   match event {
     :treated(_, suspect, _) => suspect.tooth
-    :abandoned(_, tooth) | :no_time_to_finish(_, tooth) => tooth
+    :abandoned(_, tooth, _) => tooth
     else => none
   }
 }
@@ -32,7 +32,7 @@ pub spec fn tells_each_ending_once(events: [Event], before: [Dentist], after: [D
 pub spec fn is_true_of_player(event: Event, name: Str) -> Bool {
   match event {
     :treated(_, _, _) => false
-    :abandoned(who, _) | :no_time_to_finish(who, _) => who == name
+    :abandoned(who, _, _) => who == name
     else => true
   }
 }
@@ -46,12 +46,12 @@ pub spec fn is_true_of_second(event: Event, team: [Dentist], visit: Visit) -> Bo
         and is_taller == (suspect.ailment == :cavity and can_rise)
         and any dentist in team { dentist.name == who and dentist.is_about_to_end(suspect) }
     }
-    :abandoned(who, tooth) => any dentist in team {
+    :abandoned(who, tooth, :interrupted) => any dentist in team {
       dentist.name == who
         and dentist.is_treating(tooth)
         and (visit.is_leaving or dentist.work_left() > 1)
     }
-    :no_time_to_finish(_, _) => false
+    :abandoned(_, _, :no_time_to_finish) => false
     else => true
   }
 }

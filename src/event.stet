@@ -59,6 +59,9 @@ pub table Refusal | advice: Str {
   not_waiting     | "That manticore isn't in the waiting room. See `day`."
 }
 
+// Why a tooth was abandoned. The team is given a reason only when `out` leaves no time to finish.
+pub type Cause = interrupted | no_time_to_finish
+
 pub type Event =
   | joined(who: Text)
   | left(who: Text)
@@ -69,8 +72,7 @@ pub type Event =
   | climbed(who: Text, to: Depth)
   | treated(who: Text, suspect: Trouble, is_taller: Bool)
   | will_finish(who: Text, tooth: Tooth)
-  | abandoned(who: Text, tooth: Tooth)
-  | no_time_to_finish(who: Text, tooth: Tooth)  // This takes the place of `abandoned`.
+  | abandoned(who: Text, tooth: Tooth, cause: Cause)
   | tapped(who: Text, tooth: Tooth, felt: List<Complaint>)
   | numbed(who: Text, nerve: Nerve)
   | woke(who: Text, nerve: Nerve)

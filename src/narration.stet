@@ -32,8 +32,10 @@ fn describe(event: Event) -> Text {
     :climbed(who, to) => describe_arrival(who, to)
     :treated(who, suspect, is_taller) => describe_treatment(who, suspect, is_taller)
     :will_finish(who, tooth) => "{who} will finish {tooth_name(tooth)}, and then climb out."
-    :abandoned(who, tooth) => "{who} abandons {tooth_name(tooth)}."
-    :no_time_to_finish(who, tooth) => "The jaws won't wait, so {who} abandons {tooth_name(tooth)}."
+    :abandoned(who, tooth, :interrupted) => "{who} abandons {tooth_name(tooth)}."
+    :abandoned(who, tooth, :no_time_to_finish) => {
+      "The jaws won't wait, so {who} abandons {tooth_name(tooth)}."
+    }
     :tapped(who, tooth, felt) => {
       reaction = if felt.is_empty() { "Tink. Nothing." } else { "The whole jaw flinches!" }
       "{who} taps {tooth_name(tooth)}. {reaction}"

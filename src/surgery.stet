@@ -6,7 +6,7 @@ import ./dentist { Dentist, Depth, depth_of, max_depth }
 import ./ending {
   endings, is_true_of_player, is_true_of_second, tells_each_ending_once, treatments,
 }
-import ./event { Action, Event, Refusal }
+import ./event { Action, Cause, Event, Refusal }
 import ./jaws { Jaws }
 import ./mouth { Mouth, Trouble }
 import ./patient { next_patient }

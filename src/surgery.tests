@@ -283,7 +283,7 @@ test "`out` doesn't wait for a treatment once the manticore has got up" {
   if each(false, true) { _ = surgery.act("ann", :climb_out) }
   _ = surgery.act("bob", :attend(:dismiss))
   expect surgery.act("ann", :climb_out)
-    == [:abandoned("ann", at("a2")), :began("ann", :climbing(0))]
+    == [:abandoned("ann", at("a2"), :interrupted), :began("ann", :climbing(0))]
 }
 
 // Ann has been treating a tooth for `spent` seconds, and the jaws shut in `until_shut`.

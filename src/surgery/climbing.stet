@@ -11,9 +11,10 @@ fn destination(dentist: Dentist, row: Row, jaws: Jaws) -> Depth {
   }
 }
 
-fn climb(edit dentist: Dentist, to: Depth) -> List<Event> {
+// Abandons any treatment, and sets off.
+fn climb(edit dentist: Dentist, to: Depth, cause: Cause = :interrupted) -> List<Event> {
   if dentist.depth == to and dentist.job is none { fail Refusal.already_there }
-  abandoned = abandonment(dentist)
+  abandoned = abandonment(dentist, cause)
   abandoned + start_climb(edit dentist, to)
 }
 
@@ -24,8 +25,7 @@ fn climb_out(edit dentist: Dentist, chair: Visit?) -> List<Event> {
   if visit.is_leaving { return climb(edit dentist, 0) }
   if dentist.is_finishing() { fail Refusal.on_the_way }
   if not visit.jaws.leave_time_to_finish(treatment.seconds_left, dentist.depth) {
-    return [Event.no_time_to_finish(dentist.name, treatment.suspect.tooth)]
-      + start_climb(edit dentist, 0)
+    return climb(edit dentist, 0, :no_time_to_finish)
   }
 
   dentist.job = :treating(Treatment { ..treatment, afterward: :climb_out })
@@ -38,15 +38,15 @@ fn start_climb(edit dentist: Dentist, to: Depth) -> List<Event> {
 }
 
 // What to tell the team if this player's job is cut short.
-fn abandonment(dentist: Dentist) -> List<Event> {
+fn abandonment(dentist: Dentist, cause: Cause = :interrupted) -> List<Event> {
   :treating(treatment) = dentist.job else return []
-  [:abandoned(dentist.name, treatment.suspect.tooth)]
+  [:abandoned(dentist.name, treatment.suspect.tooth, cause)]
 }
 
 fn abandonments(team: [Dentist]) -> List<Event> {
   claim every tooth: Tooth { endings(result, tooth) == treatments(team, tooth) }
   claim every event in result {
-    event is :abandoned(who, tooth)
+    event is :abandoned(who, tooth, :interrupted)
       and any dentist in team { dentist.name == who and dentist.is_treating(tooth) }
   }
 
