@@ -5,6 +5,7 @@ import ./tooth { Row, Tooth }
 import ./treatment { Treatment }
 
 const seconds_per_row = 2
+
 pub const max_depth = 3 * seconds_per_row
 
 // How far inside a player is, in seconds of climbing. 0 is outside.
@@ -61,10 +62,6 @@ pub spec fn Dentist.is_out_within(self, seconds: Int) -> Bool {
 
 // Lets a second pass, and returns the job if that finished it.
 pub fn Dentist.tick(edit self) -> Job? {
-  claim every seconds: Int {
-    if (old self).is_out_within(seconds) { @is_out_within(seconds - 1) }
-  }
-
   match try @job {
     :climbing(to) => {
       @depth += (to - @depth).sign()
@@ -78,13 +75,7 @@ pub fn Dentist.tick(edit self) -> Job? {
     }
   }
 
-  @end_job()
-}
-
-// Returns the job that they had. If they were finishing it, they start to climb out.
-pub fn Dentist.end_job(edit self) -> Job? {
-  next: Job? = if @is_finishing() { :climbing(0) } else { none }
-  replace(edit @job, next)
+  @job.take()
 }
 
 test "a climb takes two seconds for each row" {

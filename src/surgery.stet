@@ -11,7 +11,7 @@ import ./jaws { Jaws }
 import ./mouth { Mouth, Trouble }
 import ./patient { next_patient }
 import ./tooth { Row, Tooth }
-import ./treatment { Treatment }
+import ./treatment { Afterward, Treatment }
 import ./visit { Visit }
 
 part surgery/act, surgery/working_day, surgery/minding, surgery/climbing, surgery/tick

@@ -96,21 +96,28 @@ fn work(edit team: List<Dentist>, edit visit: Visit) -> List<Event> {
 }
 
 fn work_a_second(edit dentist: Dentist, edit visit: Visit) -> List<Event> {
-  var events = List<Event>()
-  was_finishing = dentist.is_finishing()
-  if visit.is_leaving and dentist.job is :treating(_) {
-    events += abandonment(dentist)
-    _ = dentist.end_job()
-  } else {
-    match dentist.tick() {
-      none => return []
-      :climbing(to) => events.push(:climbed(dentist.name, to))
-      :treating(done) => events += visit.finish_treatment(dentist.name, done.suspect)
-    }
+  claim is_a_second_closer(dentist, old dentist)
+
+  if visit.is_leaving and dentist.job is :treating(dropped) {
+    abandoned = abandonment(dentist)
+    return abandoned + move_on(edit dentist, dropped.afterward)
   }
 
-  if was_finishing { events.push(:began(dentist.name, :climbing(0))) }
-  events
+  match dentist.tick() {
+    none => []
+    :climbing(to) => [:climbed(dentist.name, to)]
+    :treating(done) => {
+      treated = visit.finish_treatment(dentist.name, done.suspect)
+      treated + move_on(edit dentist, done.afterward)
+    }
+  }
+}
+
+// Frees a dentist whose treatment is over, or starts the climb out that they asked for.
+fn move_on(edit dentist: Dentist, afterward: Afterward) -> List<Event> {
+  if afterward == :climb_out { return start_climb(edit dentist, 0) }
+  dentist.job = none
+  []
 }
 
 fn spit_out(edit team: List<Dentist>) -> List<Event> {
