@@ -100,7 +100,8 @@ fn Hub.obey(edit self, edit tx: Tx, name: Str, order: Command) {
   }
 }
 
-fn Hub.tell(edit self, edit tx: Tx, name: Str, message: Str) {
+// Sends a message to one player, unless they're going.
+pub fn Hub.tell(edit self, edit tx: Tx, name: Str, message: Str) {
   edit outbox = @outboxes.at_to_edit(name)
   if outbox.is_last { return }
   outbox.size += message.size
