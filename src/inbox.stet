@@ -1,4 +1,5 @@
-// The commands that a player has sent, waiting for their turn. Only `out` never has to wait.
+// The commands that a player has sent, waiting for their turn. The first `out` after a `climb`
+// overtakes the rest, but any other `out` waits like them.
 import rate_limit { Bucket, BucketLimit }
 import ./command { Command }
 

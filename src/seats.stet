@@ -1,4 +1,4 @@
-// The places on the team. The allowance of lines belongs to the seat, and the next player takes the
+// The seats on the team. The allowance of lines belongs to the seat, and the next player takes the
 // first free one as it was left, so reconnecting earns nobody a new burst.
 import rate_limit { Bucket }
 import ./inbox { pace }
@@ -9,28 +9,28 @@ pub shared port Seats = Bench { take_free, allowance, set_allowance, vacate }
 
 pub unique type Seat { pub readonly number: Size } cleanup Seats.vacate(number)
 
-data Place { allowance: Bucket, is_taken: Bool = false }
+data SeatState { allowance: Bucket, is_taken: Bool = false }
 
-pub type Bench { places: List<Place> }
+pub type Bench { seats: List<SeatState> }
 
 pub fn new(now: MonotonicTime) -> Bench {
-  Bench { places: List.filled(max_players, Place { allowance: Bucket.full(pace, now) }) }
+  Bench { seats: List.filled(max_players, SeatState { allowance: Bucket.full(pace, now) }) }
 }
 
 // Returns none if the team is full.
 fn Bench.take_free(edit self) -> Seat? {
-  number = try @places.find_where(place => not place.is_taken)
-  @places[number].is_taken = true
+  number = try @seats.find_where(state => not state.is_taken)
+  @seats[number].is_taken = true
   Seat { number }
 }
 
-fn Bench.allowance(self, number: Size) -> Bucket { @places[number].allowance }
+fn Bench.allowance(self, number: Size) -> Bucket { @seats[number].allowance }
 
 fn Bench.set_allowance(edit self, number: Size, allowance: Bucket) {
-  @places[number].allowance = allowance
+  @seats[number].allowance = allowance
 }
 
-fn Bench.vacate(edit self, number: Size) { @places[number].is_taken = false }
+fn Bench.vacate(edit self, number: Size) { @seats[number].is_taken = false }
 
 test "there are 100 seats, and one that's dropped is free again" {
   with Seats = new(Clock.monotonic()) {

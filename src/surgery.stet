@@ -129,11 +129,11 @@ pub fn Surgery.leave(edit self, name: Str) -> List<Event> {
   abandoned + [:left(name)]
 }
 
-fn Surgery.seat_of(self, name: Str) -> Size {
+fn Surgery.position_of(self, name: Str) -> Size {
   @team.find_where(dentist => dentist.name == name) else panic("only those who have joined can act")
 }
 
-pub fn Surgery.dentist(self, name: Str) -> read Dentist { @team[@seat_of(name)] }
+pub fn Surgery.dentist(self, name: Str) -> read Dentist { @team[@position_of(name)] }
 
 pub fn Surgery.is_day_running(self) -> Bool { @day is some(today) and today.is_running() }
 

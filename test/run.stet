@@ -50,8 +50,7 @@ fn main() {
   speech = "a".repeat(396)
   for player in team { player.add("say {speech}\n".repeat(burst).bytes) }
 
-  // They have to read together, since the server takes no more lines from a player who isn't
-  // reading.
+  // They read together, since the server drops a player who stops reading for too long.
   _ = tasks.map(team, player => await_text(player, speech, team_size * burst).size)
 
   // With a dentist on every tooth and the whole team repeating `out`, each tooth is filed once.

@@ -5,34 +5,34 @@ part of surgery
 pub fn Surgery.act(edit self, name: Str, action: Action) -> List<Event> {
   claim if fails { identical(self, old self) }
   claim leaves_others_alone(old self, self, name)
-  claim moves_as_asked(old self, self, (old self).seat_of(name), action, succeeds)
-  claim starts_work_as_asked(old self, self, (old self).seat_of(name), action, succeeds)
-  claim numbs_as_asked(old self, self, (old self).seat_of(name), action, succeeds)
+  claim moves_as_asked(old self, self, (old self).position_of(name), action, succeeds)
+  claim starts_work_as_asked(old self, self, (old self).position_of(name), action, succeeds)
+  claim numbs_as_asked(old self, self, (old self).position_of(name), action, succeeds)
   claim guesses_as_asked(old self, self, action)
   claim if succeeds { reports_truly(result, old self, self, name, action) }
 
-  seat = @seat_of(name)
+  position = @position_of(name)
   match action {
     :open_day => @open_day(name)
     :close_day => @close_day(name)
     :call_next => @call_next()
     :call(number) => @call(number)
-    :mind(number) => @mind(seat, number)
-    :climb_out if @team[seat].minding is not none => stop_minding(edit @team[seat])
-    :climb_out => climb_out(edit @team[seat], @visit)
+    :mind(number) => @mind(position, number)
+    :climb_out if @team[position].minding is not none => stop_minding(edit @team[position])
+    :climb_out => climb_out(edit @team[position], @visit)
     :climb(row) => {
       visit = @visit else fail @empty_chair()
-      to = destination(@team[seat], row, visit.jaws)
-      climb(edit @team[seat], to) + stop_minding(edit @team[seat])
+      to = destination(@team[position], row, visit.jaws)
+      climb(edit @team[position], to) + stop_minding(edit @team[position])
     }
     :treat(suspect) => {
       edit visit = @visit else fail @empty_chair()
       if @team.any(dentist => dentist.is_treating(suspect.tooth)) { fail Refusal.tooth_taken }
-      visit.begin_treatment(edit @team[seat], suspect)
+      visit.begin_treatment(edit @team[position], suspect)
     }
     :attend(care) => {
       edit visit = @visit else fail @empty_chair()
-      visit.attend(@team[seat], care)
+      visit.attend(@team[position], care)
     }
   }
 }

@@ -16,7 +16,7 @@ data Entry { mouth: Mouth, fee: Int, patience: Int? = 100, comes_back: Bool = fa
 data Clerk {
   entries: Map<Int, Entry> = Map(),  // Only those who are waiting have a `patience`.
   minders: Map<Text, Int> = Map(),
-  seated: Int? = none,
+  called: Int? = none,  // The number of the one in the chair.
   second: Int = 0,
   cures: Int = 0,
   takings: Int = 0,
@@ -28,7 +28,7 @@ fn Clerk.waiting(self) -> List<Int> {
   [1, 2, 3, 4].filter(number => @entries.get(number)?.patience is not none)
 }
 
-fn Clerk.is_running(self) -> Bool { @seated is not none or not @waiting().is_empty() }
+fn Clerk.is_running(self) -> Bool { @called is not none or not @waiting().is_empty() }
 
 fn Clerk.open(edit self, today: Day) {
   for at, fee in [20, 30, 40, 60] {
@@ -42,14 +42,14 @@ fn Clerk.open(edit self, today: Day) {
   self = Clerk { ..self, second: 0, cures: 0, takings: 0 }
 }
 
-fn Clerk.seat(edit self, number: Int, visit: Visit) {
+fn Clerk.call(edit self, number: Int, visit: Visit) {
   edit entry = @entries.get(number) else panic("no such number")
   expect visit.temper.patience == entry.patience.take() and visit.mouth == entry.mouth
-  @seated = number
+  @called = number
 }
 
 fn Clerk.charge(edit self, visit: Visit) -> Int? {
-  edit entry = @entries.get(try @seated.take()) else panic("no such number")
+  edit entry = @entries.get(try @called.take()) else panic("no such number")
   Spectator { guesses, troubles, .. } = @spectator
   found = guesses.intersection(Set.of(entry.mouth.troubles())).size
   entry = Entry { ..entry, mouth: visit.mouth, comes_back: visit.mouth.troubles() != [] }
@@ -127,8 +127,8 @@ fn Clerk.act(edit self, edit surgery: Surgery, name: Str, action: Action) {
   match action {
     :open_day => @open(surgery.day else panic("no day opened"))
     :close_day => @second = 900
-    :call_next if @is_running() => @seat(@waiting()[0], in_chair(surgery))
-    :call(number) => @seat(number, in_chair(surgery))
+    :call_next if @is_running() => @call(@waiting()[0], in_chair(surgery))
+    :call(number) => @call(number, in_chair(surgery))
     :mind(number) => @minders[name] = number
     :climb(_) | :climb_out => _ = @minders.swap_remove(name)
     else => {}

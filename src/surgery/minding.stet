@@ -1,9 +1,9 @@
 // Keeping a waiting manticore company.
 part of surgery
 
-fn Surgery.mind(edit self, seat: Size, number: Number) -> List<Event> {
+fn Surgery.mind(edit self, position: Size, number: Number) -> List<Event> {
   today = running_day(@day)
-  edit dentist = @team[seat]
+  edit dentist = @team[position]
   if not dentist.is_outside() { fail Refusal.not_outside }
   if dentist.job is not none { fail Refusal.busy }
   if not today.booking(number).is_waiting() { fail Refusal.not_waiting }
@@ -20,8 +20,8 @@ fn stop_minding(edit dentist: Dentist) -> List<Event> {
 fn release_minders(today: Day, edit team: List<Dentist>) -> List<Event> {
   claim every event in result { event is :stopped_minding(_, _) }
   claim team.size == old team.size
-  claim every seat, was in old team {
-    team[seat] == Dentist { ..was, minding: if_waiting(today, was.minding) }
+  claim every position, was in old team {
+    team[position] == Dentist { ..was, minding: if_waiting(today, was.minding) }
   }
 
   var events = List<Event>()

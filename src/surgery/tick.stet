@@ -66,8 +66,8 @@ fn work(edit team: List<Dentist>, edit visit: Visit) -> List<Event> {
   claim can_all_finish(team, visit.mouth)
   claim shows_work(visit.mouth, old visit, old team)
   claim team.size == old team.size
-  claim every seat, was in old team { has_worked_a_second(team[seat], was, old visit) }
-  claim every seat, was in old team { is_a_second_closer(team[seat], was) }
+  claim every position, was in old team { has_worked_a_second(team[position], was, old visit) }
+  claim every position, was in old team { is_a_second_closer(team[position], was) }
   claim every tooth: Tooth {
     endings(result, tooth) + treatments(team, tooth) == treatments(old team, tooth)
   }
@@ -75,13 +75,16 @@ fn work(edit team: List<Dentist>, edit visit: Visit) -> List<Event> {
   claim every event in result { is_true_of_second(event, old team, old visit) }
 
   var events = List<Event>()
-  for seat, edit dentist in team {
-    invariant every done in 0..seat { has_worked_a_second(team[done], (old team)[done], old visit) }
-    invariant shows_work(visit.mouth, old visit, (old team)[..seat])
+  for position, edit dentist in team {
+    invariant every done in 0..position {
+      has_worked_a_second(team[done], (old team)[done], old visit)
+    }
+
+    invariant shows_work(visit.mouth, old visit, (old team)[..position])
     invariant every suspect: Trouble {
       visit.chart.guesses.has(suspect)
         == ((old visit).chart.guesses.has(suspect)
-          or ends_now(suspect, old visit, (old team)[..seat]))
+          or ends_now(suspect, old visit, (old team)[..position]))
     }
 
     invariant every event in events { is_true_of_second(event, old team, old visit) }

@@ -26,7 +26,9 @@ fn Surgery.close_day(edit self, name: Str) -> List<Event> {
 fn follow_day(today: Day, edit chair: Visit?, edit team: List<Dentist>) -> List<Event> {
   claim every event in result { event is :stopped_minding(_, _) | :day_ended }
   claim team.size == old team.size
-  claim every seat, was in old team { team[seat].depth == was.depth and team[seat].job == was.job }
+  claim every position, was in old team {
+    team[position].depth == was.depth and team[position].job == was.job
+  }
 
   if today.is_closed() and edit chair is some(visit) { visit.is_leaving = true }
   var events = release_minders(today, edit team)

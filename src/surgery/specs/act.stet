@@ -1,5 +1,5 @@
 // What a command does, in terms that only proofs use. It takes the surgery from `before` to
-// `after`, and comes from the player at `seat`.
+// `after`, and comes from the player at `position` in the team.
 part of surgery
 
 // No command hurries the jaws, or gets in another player's way. It can only free a minder, whose
@@ -7,9 +7,9 @@ part of surgery
 spec fn leaves_others_alone(before: Surgery, after: Surgery, name: Str) -> Bool {
   (before.visit is none or after.jaws() == before.jaws())
     and after.team.size == before.team.size
-    and every seat, was in before.team {
+    and every position, was in before.team {
       was.name == name
-        or after.team[seat] == Dentist { ..was, minding: if_waiting(after.day, was.minding) }
+        or after.team[position] == Dentist { ..was, minding: if_waiting(after.day, was.minding) }
     }
 }
 
@@ -18,11 +18,11 @@ spec fn leaves_others_alone(before: Surgery, after: Surgery, name: Str) -> Bool 
 spec fn moves_as_asked(
   before: Surgery,
   after: Surgery,
-  seat: Size,
+  position: Size,
   action: Action,
   is_accepted: Bool,
 ) -> Bool {
-  (was, now) = (before.team[seat], after.team[seat])
+  (was, now) = (before.team[position], after.team[position])
   match action {
     :climb(row) => obeys_climb(before, was, now, row, is_accepted)
     :climb_out => {
@@ -55,8 +55,8 @@ spec fn obeys_climb(
 }
 
 spec fn turns_nobody_back(before: Surgery, after: Surgery) -> Bool {
-  every seat, was in before.team {
-    now = after.team[seat]
+  every position, was in before.team {
+    now = after.team[position]
     (if before.is_escaping(was) { after.is_escaping(now) }) and every seconds: Int {
       if was.is_out_within(seconds) { now.is_out_within(seconds) }
     }
@@ -87,12 +87,12 @@ spec fn finishes_if_it_can(before: Surgery, was: Dentist, now: Dentist, is_accep
 spec fn starts_work_as_asked(
   before: Surgery,
   after: Surgery,
-  seat: Size,
+  position: Size,
   action: Action,
   is_accepted: Bool,
 ) -> Bool {
   if is_accepted and action is :treat(suspect) {
-    return after.team[seat].job is :treating(begun)
+    return after.team[position].job is :treating(begun)
       and begun.suspect == suspect
       and begun.afterward == :stay
   }
@@ -112,13 +112,13 @@ spec fn starts_work_as_asked(
 spec fn numbs_as_asked(
   before: Surgery,
   after: Surgery,
-  seat: Size,
+  position: Size,
   action: Action,
   is_accepted: Bool,
 ) -> Bool {
   was = before.visit else return true
   now = after.visit else return false
-  is_able = not was.is_leaving and before.team[seat].is_ready()
+  is_able = not was.is_leaving and before.team[position].is_ready()
   match action {
     :attend(:numb(nerve)) => {
       (if is_able { is_accepted == not was.mouth.numbed.has(nerve) })

@@ -21,10 +21,10 @@ spec fn Surgery.countdown(self) -> Int? {
 spec fn Surgery.latest_visit(self) -> Visit? { @visit else @last_visit }
 
 spec fn can_all_finish(team: [Dentist], mouth: Mouth) -> Bool {
-  every seat, dentist in team {
+  every position, dentist in team {
     if dentist.suspect() is some(suspect) {
       mouth.can_treat(suspect) and every other in 0..team.size {
-        other == seat or not team[other].is_treating(suspect.tooth)
+        other == position or not team[other].is_treating(suspect.tooth)
       }
     }
   }

@@ -20,9 +20,9 @@ spec fn gets_up_if_fed_up(before: Surgery, after: Surgery) -> Bool {
 // Whoever is on their way out gets a second closer. Whoever is escaping goes on escaping, whatever
 // the manticore does.
 spec fn lets_them_escape(before: Surgery, after: Surgery) -> Bool {
-  every seat, was in before.team {
-    is_a_second_closer(after.team[seat], was)
-      and if before.is_escaping(was) { after.is_escaping(after.team[seat]) }
+  every position, was in before.team {
+    is_a_second_closer(after.team[position], was)
+      and if before.is_escaping(was) { after.is_escaping(after.team[position]) }
   }
 }
 
@@ -48,11 +48,11 @@ spec fn Surgery.is_too_late(self, name: Str) -> Bool {
 // No job moves to another tooth. Each treatment counts down, and is gone once it has ended, so it
 // can't take effect again.
 spec fn counts_treatments_down(before: Surgery, after: Surgery) -> Bool {
-  every seat, dentist in after.team {
-    dentist.suspect() is none or dentist.suspect() == before.team[seat].suspect()
+  every position, dentist in after.team {
+    dentist.suspect() is none or dentist.suspect() == before.team[position].suspect()
   }
     and if before.visit is some(visit) and after.visit is some(now) and now.jaws.phase != :shut {
-      every seat, was in before.team { has_worked_a_second(after.team[seat], was, visit) }
+      every position, was in before.team { has_worked_a_second(after.team[position], was, visit) }
     }
 }
 
