@@ -3,7 +3,7 @@ import random { Rng }
 import ./bill { Bill, price_on_chart }
 import ./dentist { Dentist }
 import ./event { Event, Refusal }
-import ./patient { Patient, patient_not_named }
+import ./patient { Grade, Patient, patient_not_named }
 import ./temper { Patience, max_patience }
 import ./visit { Visit }
 
@@ -95,8 +95,8 @@ pub fn Day.new(yesterday: Day?, edit rng: Rng) -> Day {
   returning = yesterday?.bookings.filter_map(booking => booking.return_visit()) else []
 
   // A newcomer doesn't take one of yesterday's names, or it would seem to have come back.
-  var names = yesterday?.bookings.map(booking => booking.patient.name) else []
-  names += returning.map(booking => booking.patient.first_name())
+  yesterdays_names = yesterday?.bookings.map(booking => booking.patient.name) else []
+  var first_names = returning.map(booking => booking.patient.first_name())
   var bookings = List<Booking>()
   for at in 0..bookings_per_day {
     if returning.first_where(booked => booked.number == at + 1) is some(booking) {
@@ -104,8 +104,8 @@ pub fn Day.new(yesterday: Day?, edit rng: Rng) -> Day {
       continue
     }
 
-    patient = patient_not_named(edit rng, at, names)
-    names.push(patient.first_name())
+    patient = patient_not_named(edit rng, Grade.all[at], first_names, yesterdays_names)
+    first_names.push(patient.first_name())
     bookings.push(Booking { number: at + 1, patient })
   }
 

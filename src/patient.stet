@@ -21,33 +21,43 @@ pub data Patient { name: Text, mouth: Mouth }
 
 pub fn Patient.first_name(self) -> Text { @name.cut(' ').0 }
 
-// Besides these, every mouth has one high tooth. The proud ones don't hurt until it's filed.
-data Difficulty { cavities: Size, proud_teeth: Size }
-
-table difficulty_after(cures: Int) -> Difficulty {
-  0    => Difficulty { cavities: 1, proud_teeth: 1 }
-  1    => Difficulty { cavities: 2, proud_teeth: 1 }
-  2    => Difficulty { cavities: 2, proud_teeth: 2 }
-  else => Difficulty { cavities: 3, proud_teeth: 2 }
+// How bad a mouth is, mildest first. Besides these, every mouth has one high tooth. The proud ones
+// don't hurt until it's filed.
+pub table Grade | cavities: Size | proud_teeth: Size {
+  mild          | 1              | 1
+  moderate      | 2              | 1
+  bad           | 2              | 2
+  dire          | 3              | 2
 }
 
-// The more manticores the team has cured, the worse the next one's mouth is.
-pub fn next_patient(edit rng: Rng, cures: Int) -> Patient {
-  difficulty = difficulty_after(cures)
+// The more manticores the team has cured, the worse a practice patient's mouth is.
+pub table practice_grade(cures: Int) -> Grade {
+  0    => :mild
+  1    => :moderate
+  2    => :bad
+  else => :dire
+}
+
+pub fn next_patient(edit rng: Rng, grade: Grade) -> Patient {
   name = "{names[rng.below(names.size)]} {titles[rng.below(titles.size)]}"
   roots = random_roots(edit rng)
-  bite = random_bite(edit rng, difficulty.proud_teeth)
+  bite = random_bite(edit rng, grade.proud_teeth)
   var enamel = [Enamel.sound; tooth_count]
-  for tooth in shuffled_teeth(edit rng)[..difficulty.cavities] { enamel[tooth] = :decayed }
+  for tooth in shuffled_teeth(edit rng)[..grade.cavities] { enamel[tooth] = :decayed }
   Patient { name, mouth: Mouth { roots, enamel, bite } }
 }
 
-// Makes up a manticore with none of these names, whether whole or first. Its mouth is the kind that
-// follows `grade` cures.
-pub fn patient_not_named(edit rng: Rng, grade: Int, taken: [Text]) -> Patient {
+// Makes up a manticore that has none of these first names, and none of these whole names.
+pub fn patient_not_named(
+  edit rng: Rng,
+  grade: Grade,
+  first_names: [Text],
+  whole_names: [Text],
+) -> Patient {
   loop {
     patient = next_patient(edit rng, grade)
-    if not taken.has(patient.name) and not taken.has(patient.first_name()) { return patient }
+    is_taken = whole_names.has(patient.name) or first_names.has(patient.first_name())
+    if not is_taken { return patient }
   }
 }
 

@@ -9,7 +9,7 @@ import ./ending {
 import ./event { Action, Cause, Event, Refusal }
 import ./jaws { Jaws }
 import ./mouth { Mouth, Trouble }
-import ./patient { next_patient }
+import ./patient { next_patient, practice_grade }
 import ./tooth { Row, Tooth }
 import ./treatment { Afterward, Treatment }
 import ./visit { Visit }

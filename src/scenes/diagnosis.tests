@@ -88,7 +88,7 @@ fn check_numbness(mouth: Mouth, numbed: [Nerve]) {
 // Ann numbs each of these nerves in turn, or wakes it if it's numb. It needs the default seed.
 fn toggle_nerves(nerves: [Nerve]) {
   var rng = server_rng(), numbed = List<Nerve>()
-  mouth = next_patient(edit rng, 0).mouth
+  mouth = next_patient(edit rng, :mild).mouth
   climb("ann", "c")
   for nerve in nerves {
     if numbed.find(nerve) is some(at) {

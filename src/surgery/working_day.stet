@@ -55,7 +55,7 @@ fn Surgery.practice(edit self) -> List<Event> {
   proved require not @is_day_running()
 
   if @visit is not none { fail Refusal.chair_taken }
-  patient = next_patient(edit @rng, @cures)
+  patient = next_patient(edit @rng, practice_grade(@cures))
   @visit = Visit(patient, edit @rng)
   [:arrived(patient.name)]
 }
