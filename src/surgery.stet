@@ -3,9 +3,6 @@
 import random { Rng }
 import ./day { Booking, Day, Number, Place }
 import ./dentist { Dentist, Depth, depth_of, max_depth }
-import ./ending {
-  endings, is_true_of_player, is_true_of_second, tells_each_ending_once, treatments,
-}
 import ./event { Action, Cause, Event, Refusal }
 import ./jaws { Jaws }
 import ./mouth { Mouth, Trouble }
@@ -15,7 +12,7 @@ import ./treatment { Afterward, Treatment }
 import ./visit { Visit }
 
 part surgery/act, surgery/working_day, surgery/minding, surgery/climbing, surgery/tick
-part surgery/specs/state, surgery/specs/act, surgery/specs/tick
+part surgery/specs/state, surgery/specs/act, surgery/specs/tick, surgery/specs/ending
 
 pub type Surgery {
   pub readonly team: List<Dentist> = [],

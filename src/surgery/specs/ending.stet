@@ -1,8 +1,5 @@
 // Terms for the claims that the team is told truly, and exactly once, how each treatment ended.
-import ./dentist { Dentist }
-import ./event { Event }
-import ./tooth { Tooth }
-import ./visit { Visit }
+part of surgery
 
 spec fn ended_tooth(event: Event) -> Tooth? {
   match event {
@@ -13,23 +10,23 @@ spec fn ended_tooth(event: Event) -> Tooth? {
 }
 
 // How many times these events say that work on the tooth has ended.
-pub spec fn endings(events: [Event], tooth: Tooth) -> Int {
+spec fn endings(events: [Event], tooth: Tooth) -> Int {
   events.count(event => ended_tooth(event) == tooth)
 }
 
-pub spec fn treatments(team: [Dentist], tooth: Tooth) -> Int {
+spec fn treatments(team: [Dentist], tooth: Tooth) -> Int {
   team.count(dentist => dentist.is_treating(tooth))
 }
 
 // Whether there's one ending for each treatment that the team had and no longer has, and no other.
-pub spec fn tells_each_ending_once(events: [Event], before: [Dentist], after: [Dentist]) -> Bool {
+spec fn tells_each_ending_once(events: [Event], before: [Dentist], after: [Dentist]) -> Bool {
   every tooth: Tooth {
     endings(events, tooth) == max(treatments(before, tooth) - treatments(after, tooth), 0)
   }
 }
 
 // Whether this is true of what a player did, if it's an ending. Only time finishes a treatment.
-pub spec fn is_true_of_player(event: Event, name: Str) -> Bool {
+spec fn is_true_of_player(event: Event, name: Str) -> Bool {
   match event {
     :treated(_, _, _) => false
     :abandoned(who, _, _) => who == name
@@ -38,7 +35,7 @@ pub spec fn is_true_of_player(event: Event, name: Str) -> Bool {
 }
 
 // Whether this is true of the second that began with this team and visit, if it's an ending.
-pub spec fn is_true_of_second(event: Event, team: [Dentist], visit: Visit) -> Bool {
+spec fn is_true_of_second(event: Event, team: [Dentist], visit: Visit) -> Bool {
   match event {
     :treated(who, suspect, is_taller) => {
       can_rise = visit.mouth.bite.heights[suspect.tooth].higher is not none
