@@ -3,11 +3,16 @@ part of surgery
 
 // Does what a player asked, or fails with a Refusal. specs/act.stet spells out the claims.
 pub fn Surgery.act(edit self, name: Str, action: Action) -> List<Event> {
+  // A refusal changes nothing, and no command hurries the jaws.
   claim if fails { identical(self, old self) }
+  claim if old @visit is not none { @jaws() == (old self).jaws() }
+
+  claim @team.size == old @team.size
   claim leaves_others_alone(old self, self, name)
   claim moves_as_asked(old self, self, (old self).position_of(name), action, succeeds)
   claim starts_work_as_asked(old self, self, (old self).position_of(name), action, succeeds)
-  claim numbs_as_asked(old self, self, (old self).position_of(name), action, succeeds)
+  claim numbs_as_asked(old self, self, action, succeeds)
+  claim allows_numbing(old self, (old self).position_of(name), action, succeeds)
   claim guesses_as_asked(old self, self, action)
   claim if succeeds { reports_truly(result, old self, self, name, action) }
 

@@ -2,15 +2,13 @@
 // `after`, and comes from the player at `position` in the team.
 part of surgery
 
-// No command hurries the jaws, or gets in another player's way. It can only free a minder, whose
-// manticore has left the waiting room.
+// No command gets in another player's way. It can only free a minder, whose manticore has left the
+// waiting room.
 spec fn leaves_others_alone(before: Surgery, after: Surgery, name: Str) -> Bool {
-  (before.visit is none or after.jaws() == before.jaws())
-    and after.team.size == before.team.size
-    and every position, was in before.team {
-      was.name == name
-        or after.team[position] == Dentist { ..was, minding: if_waiting(after.day, was.minding) }
-    }
+  every position, was in before.team {
+    was.name == name
+      or after.team[position] == Dentist { ..was, minding: if_waiting(after.day, was.minding) }
+  }
 }
 
 // `out` leads outside, and only a player's own `climb` turns them back, so a line that `out`
@@ -44,14 +42,9 @@ spec fn obeys_climb(
   is_accepted: Bool,
 ) -> Bool {
   is_warning = before.jaws()?.phase == :closing
-  (if is_accepted {
-    now.job == :climbing(if is_warning { 0 } else { depth_of(row) })
-  })
-    and if was.suspect() is not none {
-      is_accepted and now.suspect() is none
-    } else if is_warning {
-      not is_accepted
-    }
+  if not is_accepted { return was.suspect() is none }
+  now.job == :climbing(if is_warning { 0 } else { depth_of(row) })
+    and (was.suspect() is not none or not is_warning)
 }
 
 spec fn turns_nobody_back(before: Surgery, after: Surgery) -> Bool {
@@ -108,35 +101,23 @@ spec fn starts_work_as_asked(
 }
 
 // `numb` and `wake` do just what they say. No other command changes the mouth, nor does a refusal.
-// Anyone inside with free hands can numb a live nerve, or wake a numb one.
-spec fn numbs_as_asked(
-  before: Surgery,
-  after: Surgery,
-  position: Size,
-  action: Action,
-  is_accepted: Bool,
-) -> Bool {
+spec fn numbs_as_asked(before: Surgery, after: Surgery, action: Action, is_accepted: Bool) -> Bool {
   was = before.visit else return true
-  now = after.visit else return false
-  is_able = not was.is_leaving and before.team[position].is_ready()
-  match action {
-    :attend(:numb(nerve)) => {
-      (if is_able { is_accepted == not was.mouth.numbed.has(nerve) })
-        and if is_accepted {
-          now.mouth.is_numbed_from(was.mouth, nerve)
-        } else {
-          now.mouth == was.mouth
-        }
-    }
-    :attend(:wake(nerve)) => {
-      (if is_able { is_accepted == was.mouth.numbed.has(nerve) })
-        and if is_accepted {
-          now.mouth.is_woken_from(was.mouth, nerve)
-        } else {
-          now.mouth == was.mouth
-        }
-    }
+  after.visit is some(now) and match action {
+    :attend(:numb(nerve)) if is_accepted => now.mouth.is_numbed_from(was.mouth, nerve)
+    :attend(:wake(nerve)) if is_accepted => now.mouth.is_woken_from(was.mouth, nerve)
     else => now.mouth == was.mouth
+  }
+}
+
+// Anyone inside with free hands can numb a live nerve, or wake a numb one.
+spec fn allows_numbing(before: Surgery, position: Size, action: Action, is_accepted: Bool) -> Bool {
+  was = before.visit else return true
+  if was.is_leaving or not before.team[position].is_ready() { return true }
+  match action {
+    :attend(:numb(nerve)) => is_accepted == not was.mouth.numbed.has(nerve)
+    :attend(:wake(nerve)) => is_accepted == was.mouth.numbed.has(nerve)
+    else => true
   }
 }
 
