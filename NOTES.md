@@ -47,25 +47,29 @@ These are the ones that neither SPEC.md nor README.md gives.
 - Anyone may take either side, call the next manticore or dismiss this one.
 - It holds still for 40 to 70 seconds. Its throat then bobs for 12, it rumbles a warning of its own
   for 12, and its jaws stay shut for 3. From the warning until they open, nobody can set off for a row.
-- Anyone who ignores the warning is spat out as the jaws shut.
+- A colleague can `warn` as soon as its throat bobs. Anyone who ignores the warnings is spat out as
+  the jaws shut.
 - One that gets up to leave starts its 12-second warning at once, unless a colleague has called the
   coming swallow, when it keeps to their countdown. If it gets up during a warning, or while its jaws
   are shut, it leaves with that swallow, and gives no second warning.
 - Patience starts at 100, its most, and loses 1 every 5 seconds. Numbing costs 2, a tap 3 (5 with a
   flinch), a treatment 1 (12 if the tooth isn't numb), a swallow that no colleague called before the
-  manticore's own warning 4, and closing on the team 15. At 0, it gets up to leave.
+  manticore's own warning 4, and closing on the team 15. At 0, it gets up to leave on the next
+  tick, and can't be soothed back.
 - A whim can come every 25 seconds. The right comfort restores 8, a wrong one costs 2, and either
   ends the whim.
 - Practice patients never return. Every cure counts in the tally, and each of the first three makes
   later practice mouths worse.
 
 ### Finding and treating a trouble
-- Any nerve can be numbed from any row. A tooth can only be tapped or treated from its own row.
+- Anyone inside with free hands can numb or wake any nerve, until the manticore gets up to leave. A
+  tooth can only be tapped or treated from its own row.
+- `wake` undoes only a `numb` of the same nerve, so after `numb red`, you can't wake just red1.
 - A numb tooth sends no pain of its own, but the ache of a live tooth may still be felt in it.
 - Filling takes 8 seconds and filing 4. Treatments that end in the same second take effect together.
 - A tooth takes one dentist at a time and one filling, and can't be filed past a stump.
-- The team is told that a filled tooth stands taller just when it does, and otherwise only that it's
-  filled.
+- Filing lowers a tooth by a notch, and a filling raises it by one if it can go higher. The team is
+  told that it stands taller just when it does, and otherwise only that it's filled.
 - Guesses are in ink, and a finished treatment counts as one. A guess is right if the tooth had that
   trouble at any time in the visit.
 

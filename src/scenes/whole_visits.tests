@@ -1,7 +1,30 @@
-// A team that plays from nothing but the text that it's sent.
+// Whole visits, played from nothing but the text that the team is sent.
 import server/scenarios
-import ./helpers/players { ask, await_text, pains, send, with_team }
+import ./helpers/players { ask, await_text, pains, receive, send, with_team }
 import ./helpers/teamwork { treat, work_in }
+
+test "the visit in README.md goes as it's shown" with scenarios {
+  steps: List<(Str, Str)> = [
+    ("next", "a stab at a1, a throb at b8"),
+    ("climb a", "ann is in row a"),
+    ("numb red1", "nothing hurts"),
+    ("wake red1", "a stab at a1, a throb at b8"),
+    ("numb red1a", "nothing hurts"),
+    ("wake red1a", "a stab at a1, a throb at b8"),
+    ("tap a4", "It clutches its cheek: a stab at a1"),
+    ("numb red1a", "nothing hurts"),
+    ("fill a4", "ann has filled a4"),
+    ("out", "ann is outside"),
+    ("dismiss", "You found 1 of 2 troubles"),
+  ]
+  with_team(() => {
+    for (line, sight) in steps {
+      _ = receive("bob")
+      _ = send("ann", line)
+      _ = await_text("bob", sight)
+    }
+  }, seed: 7)
+}
 
 fn teeth_on(nerve: Str) -> List<Text> {
   outline = ask("ann", "nerves")
