@@ -75,8 +75,8 @@ ticks of the game's clock, which are about a second each.
 - **The jaws.** They only shut, and a manticore only leaves, after a warning of 12 ticks. Nothing
   shortens that or a colleague's countdown, not even closing time.
 - **Getting out.** Whoever types `out` while there's time for the climb isn't caught, even in the
-  middle of a treatment, unless they `climb` back. The pace of lines never holds up the first `out`
-  after a `climb`.
+  middle of a treatment, unless they `climb` back. The pace of lines never holds up the `out` of a
+  player who has climbed in.
 - **Treatments.** A finished treatment changes just its own tooth, exactly once, and filing shifts
   pressure onto the others. A real trouble can always take its treatment. One `climb` abandons any
   treatment, and each treatment's end is announced truly and exactly once.

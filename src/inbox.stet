@@ -1,5 +1,5 @@
-// The commands that a player has sent, waiting for their turn. The first `out` after a `climb`
-// overtakes the rest, but any other `out` waits like them.
+// The commands that a player has sent, waiting for their turn. Once a `climb` has been taken, the
+// next `out` overtakes the rest. Any other `out` waits like them.
 import rate_limit { Bucket, BucketLimit }
 import ./command { Command }
 
